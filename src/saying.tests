@@ -1,0 +1,40 @@
+fn spellings(typed: Str) -> List<Text> { Saying.parse(typed).words.map(word => word.text()) }
+
+test "letters become capitals, and everything else keeps its place" {
+  expect Saying.parse("Go, 2 b!").squares
+    == [:blank("G"), :blank("O"), :mark(","), :gap, :mark("2"), :gap, :blank("B"), :mark("!")]
+}
+
+test "any run of white space is one gap" {
+  saying = Saying.parse("\u{feff} Be \t\r\n\u{a0}kind.\n")
+  expect saying.text == "Be kind."
+  expect saying.squares.size == 8
+}
+
+test "an apostrophe joins a word only between letters" {
+  expect spellings("Don’t say 'tis the cats' o'clock")
+    == ["DON'T", "SAY", "TIS", "THE", "CATS", "O'CLOCK"]
+  expect spellings("well-done...so''so") == ["WELL", "DONE", "SO", "SO"]
+  expect Saying.parse("I don't").words[1].places() == [2, 3, 4, 6]
+}
+
+test "a letter takes one square with its accents, however they were typed" {
+  expect Saying.parse(each("né", "ne\u{301}", "n\u{ad}é")).squares == [:blank("N"), :blank("É")]
+  expect Saying.parse("ß\u{1eb9}\u{301}").squares == [:blank("ß"), :blank("\u{1eb8}\u{301}")]
+}
+
+test "a saying needs a letter, and has to be printable" {
+  expect Saying.parse(each("", " \n", "1 + 1?")) fails :no_letters
+  expect Saying.parse("ring\u{7}") fails :unprintable('\u{7}')
+  expect Saying.parse("a\u{ffff}") fails :unprintable('\u{ffff}')
+}
+
+test "every letter of any text is in exactly one word" (typed: Text) {
+  saying = Saying.parse(typed) catch _ { return }
+  var letter_places = List<Size>()
+  for at, square in saying.squares {
+    if square is :blank(_) { letter_places.push(at) }
+  }
+
+  expect saying.words.flat_map(word => word.places()) == letter_places
+}
