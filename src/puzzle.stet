@@ -1,0 +1,64 @@
+// Wraps a saying's squares across a grid, and pools the letters that each column is missing.
+import unicode
+import ./saying { Square }
+
+pub type Width = Size where it >= 1
+
+// The squares run across each row in turn, so a word may go on in the next row.
+pub type Puzzle {
+  pub readonly squares: List<Square>,
+  pub readonly width: Width,
+  pub readonly pools: List<List<Text>>,
+}
+  // Each column's pool holds exactly the letters missing from that column, including repeats.
+  claim @pools.size == @width
+  claim every column in 0..@width {
+    every letter: Text {
+      @pools[column].count_of(letter) == times_missing(@squares, @width, column, letter)
+    }
+  }
+
+spec fn times_missing(squares: [Square], width: Width, column: Int, letter: Text) -> Int {
+  range_list(0, squares.size).count(at => at % width == column and squares[at] == :blank(letter))
+}
+
+pub fn Puzzle.new(take squares: List<Square>, width: Width) -> Puzzle {
+  claim result.squares == old squares and result.width == width
+
+  var pools = List<List<Text>>()
+  for column in 0..width { pools.push(pool_of(squares, width, column)) }
+  Puzzle { squares, width, pools }
+}
+
+pub fn Puzzle.rows(self) -> Size { @squares.size.ceil_div(@width) }
+
+// The last row is filled out with dark squares.
+pub fn Puzzle.square_at(self, row: Size, column: Size) -> Square {
+  require row < @rows() and column < @width
+
+  @squares.get(row * @width + column) else :gap
+}
+
+// Returns the number of letters in the fullest pool.
+pub fn Puzzle.pool_height(self) -> Size { @pools.map(pool => pool.size).max() else 0 }
+
+// Pools rest on the grid, so level 0 is a pool's last letter, and higher levels are above it.
+pub fn Puzzle.pooled_at(self, column: Size, level: Size) -> Text? {
+  pool = @pools[column]
+  if level < pool.size { pool[pool.size - 1 - level] } else { none }
+}
+
+fn pool_of(squares: [Square], width: Width, column: Size) -> List<Text> {
+  claim every letter: Text {
+    result.count_of(letter) == times_missing(squares, width, column, letter)
+  }
+
+  var pool = List<Text>()
+  for at, square in squares {
+    if at % width == column and square is :blank(letter) { pool.push(letter) }
+  }
+
+  // With its accent split off, É comes between E and F, and not after Z.
+  pool.sort_by(letter => unicode.nfd(letter))
+  pool
+}

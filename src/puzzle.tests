@@ -1,0 +1,43 @@
+import ./helpers { Pieces, SmallWidth, puzzle_of, typed_from }
+
+fn pool_texts(puzzle: Puzzle) -> List<Text> { puzzle.pools.map(pool => pool.join("")) }
+
+test "a pool lists its column's letters alphabetically, with repeats" {
+  // W A S T E
+  //   N O T ,
+  //   W A N T
+  //   N O T .
+  puzzle = puzzle_of("Waste not, want not.", 5)
+  expect puzzle.rows() == 4
+  expect pool_texts(puzzle) == ["W", "ANNW", "AOOS", "NTTT", "ET"]
+  expect puzzle.square_at(1, 4) == :mark(",")
+}
+
+test "an accented letter is next to its plain one" {
+  expect pool_texts(puzzle_of("zéfe", 1)) == ["EÉFZ"]
+}
+
+test "a starter isn't in its pool" {
+  expect pool_texts(Puzzle([:blank("A"), :starter("A"), :starter("B")], 1)) == ["A"]
+}
+
+test "the last row is filled out with dark squares" {
+  expect puzzle_of("Be kind", 5).square_at(1, each(2..5)) == :gap
+}
+
+test "pools rest on the grid" {
+  puzzle = puzzle_of("cab", 2)
+  expect puzzle.pool_height() == 2
+  expect [puzzle.pooled_at(0, 0), puzzle.pooled_at(0, 1)] == [some("C"), some("B")]
+  expect [puzzle.pooled_at(1, 0), puzzle.pooled_at(1, 1)] == [some("A"), none]
+}
+
+test "pools match the text's columns" (pieces: Pieces, width: SmallWidth) {
+  typed = typed_from(pieces)
+  var columns = List.filled(width, List<Text>())
+  for at, byte in typed.words().list().join(" ").upper_ascii().bytes {
+    if byte.is_letter() { columns[at % width].push("{Char(byte)}") }
+  }
+
+  expect puzzle_of(typed, width).pools == columns.map(column => column.sorted())
+}
