@@ -1,0 +1,177 @@
+// Draws a puzzle as SVG: a heading, the pools, the grid, and the answer upside down.
+import markup
+import unicode
+import unicode/wrapping
+import ./puzzle { Puzzle }
+
+// Lengths are in pixels.
+const square_size = 40
+const pool_step = 30
+const margin = 32
+const min_content_width = 480
+
+// These are dark or pale enough to tell apart when a newsletter is printed in gray.
+const ink = "#24313f"
+const accent = "#a3402a"
+const pool_tint = "#f6ecd6"
+const mark_tint = "#dfe4e9"
+
+const instructions = "Drop each letter into an empty square directly below it. Dark squares "
+  + "separate the words, which may run on to the next row."
+
+table Role     | font_size: Int | weight: Str | slant: Str {
+  title        | 26             | "bold"      | "normal"
+  instructions | 14             | "normal"    | "italic"
+  answer       | 14             | "normal"    | "normal"
+}
+
+// The parts of a page, from the top down. Each is centered, and the next one goes at `bottom`.
+type Page { width: Int, bottom: Int = margin, parts: List<Html> = [] }
+
+pub fn draw(puzzle: Puzzle, title: Str, answer: Str) -> Text {
+  content_width = max(
+    max(puzzle.width * square_size, min_content_width),
+    max(widest_word(title, :title), widest_word(answer, :answer)),
+  )
+  var page = Page { width: content_width + 2 * margin }
+  page.add_paragraph(title, :title)
+  page.add_paragraph(instructions, :instructions)
+  page.add_pools(puzzle)
+  page.add_grid(puzzle)
+  page.add_answer(answer)
+
+  width = page.width
+  height = page.bottom + margin
+  svg: Html = """
+    <svg xmlns="http://www.w3.org/2000/svg" width="{width}" height="{height}" viewBox="0 0 {width} {height}" font-family="Georgia, 'Times New Roman', serif" text-anchor="middle" fill="{ink}">
+    <title>{title}</title>
+    <rect width="{width}" height="{height}" fill="white"/>
+    {page.parts}</svg>
+
+    """
+  svg.xml()
+}
+
+fn Page.add_paragraph(edit self, text: Str, role: Role) {
+  lines = @lines_of(text, role)
+  @parts.push(paragraph(lines, role, @width / 2, @bottom))
+  @bottom += lines.size * role.line_height() + 8
+}
+
+fn Page.add_pools(edit self, puzzle: Puzzle) {
+  top = @bottom + 12
+  height = puzzle.pool_height() * pool_step + 14
+  var parts = List<Html>()
+  for column in 0..puzzle.width {
+    x = @grid_left(puzzle) + column * square_size
+    parts.push("""
+      <rect x="{x + 2}" y="{top}" width="{square_size - 4}" height="{height - 4}" rx="6" fill="{pool_tint}"/>
+
+      """)
+    for level in reverse 0..puzzle.pool_height() {
+      letter = puzzle.pooled_at(column, level) else continue
+      y = top + height - 16 - level * pool_step
+      parts.push("<text x=\"{x + square_size / 2}\" y=\"{y}\">{letter}</text>\n")
+    }
+  }
+
+  @parts.push("""
+    <g id="pools" font-family="Helvetica, Arial, sans-serif" font-size="21">
+    {parts}</g>
+
+    """)
+  @bottom = top + height
+}
+
+fn Page.add_grid(edit self, puzzle: Puzzle) {
+  left = @grid_left(puzzle)
+  height = puzzle.rows() * square_size
+  var parts = List<Html>()
+  for row in 0..puzzle.rows() {
+    for column in 0..puzzle.width {
+      x = left + column * square_size
+      y = @bottom + row * square_size
+      match puzzle.square_at(row, column) {
+        :blank(_) => parts.push(box(x, y, "white"))
+        :gap => parts.push(box(x, y, ink))
+        :starter(letter) => parts.extend([box(x, y, "white"), label(x, y, letter, accent)])
+        :mark(mark) => parts.extend([box(x, y, mark_tint), label(x, y, mark, ink)])
+      }
+    }
+  }
+
+  @parts.push("""
+    <g id="grid" font-family="Helvetica, Arial, sans-serif" font-size="24" font-weight="bold">
+    {parts}</g>
+    <rect x="{left}" y="{@bottom}" width="{puzzle.width * square_size}" height="{height}" fill="none" stroke="{ink}" stroke-width="3"/>
+
+    """)
+  @bottom += height
+}
+
+// The answer is turned about its own center, so it stays where it was laid out.
+fn Page.add_answer(edit self, answer: Str) {
+  rule = @bottom + 36
+  top = rule + 14
+  lines = @lines_of(answer, :answer)
+  height = lines.size * Role.answer.line_height()
+  @parts.push("""
+    <line x1="{margin}" y1="{rule}" x2="{@width - margin}" y2="{rule}" stroke="{ink}" stroke-dasharray="2 5"/>
+    <g transform="rotate(180 {@width / 2} {top + height / 2})">
+    {paragraph(lines, :answer, @width / 2, top)}</g>
+
+    """)
+  @bottom = top + height
+}
+
+fn Page.grid_left(self, puzzle: Puzzle) -> Int { (@width - puzzle.width * square_size) / 2 }
+
+fn Page.lines_of(self, text: Str, role: Role) -> List<Text> {
+  wrapping.at_spaces(text, F64(@width - 2 * margin), words => F64(text_width(words, role)))
+}
+
+fn Role.line_height(self) -> Int { @font_size * 3 / 2 }
+
+fn paragraph(lines: [Text], role: Role, center: Int, top: Int) -> Html {
+  var parts = List<Html>()
+  for index, line in lines {
+    y = top + index * role.line_height() + role.font_size
+    parts.push("<text x=\"{center}\" y=\"{y}\">{line}</text>\n")
+  }
+
+  """
+    <g id="{role.name}" font-size="{role.font_size}" font-weight="{role.weight}" font-style="{role.slant}">
+    {parts}</g>
+
+    """
+}
+
+fn box(x: Int, y: Int, fill: Str) -> Html {
+  """
+    <rect x="{x}" y="{y}" width="{square_size}" height="{square_size}" fill="{fill}" stroke="{ink}"/>
+
+    """
+}
+
+fn label(x: Int, y: Int, text: Str, fill: Str) -> Html {
+  "<text x=\"{x + square_size / 2}\" y=\"{y + 29}\" fill=\"{fill}\">{text}</text>\n"
+}
+
+fn widest_word(text: Str, role: Role) -> Int {
+  text.words().map(word => text_width(word, role)).max() else 0
+}
+
+// The viewer chooses the font, so this is an estimate, which errs on the wide side.
+fn text_width(text: Str, role: Role) -> Int {
+  var percent = 0
+  for c in text.chars {
+    percent += match c {
+      'M' | 'W' | 'm' | 'w' | '—' | '…' | '@' | '%' => 105
+      ' ' | 'i' | 'j' | 'l' | '.' | ',' | '\'' => 35
+      'a'..='z' => 58
+      else => 80 * unicode.char_width(c)
+    }
+  }
+
+  (percent * role.font_size).ceil_div(100)
+}

@@ -1,0 +1,97 @@
+// These tests read the SVG back by where things are drawn, as a reader would.
+import ./helpers { Pieces, SmallWidth, puzzle_of, typed_from }
+
+fn between(text: Str, before: Str, after: Str) -> Text {
+  rest = text.cut_text(before).1 else panic("expected {before} in {text}")
+  rest.cut_text(after).0
+}
+
+// Returns a group's elements that have this tag. Each is on a line of its own.
+fn elements(svg: Str, group: Str, tag: Str) -> List<Text> {
+  body = between(svg, "<g id=\"{group}\"", "</g>")
+  body.lines().filter(line => line.starts_with("<{tag} ")).map(line => Text(line))
+}
+
+fn number(element: Str, name: Str) -> Int {
+  between(element, " {name}=\"", "\"").to_int() else panic("expected a number")
+}
+
+fn content(element: Str) -> Text {
+  between(element, ">", "</text>").replace("&#39;", "'").replace("&amp;", "&")
+}
+
+// Returns the grid's squares in reading order, with _ for an empty one and # for a dark one.
+fn drawn_grid(svg: Str) -> Text {
+  labels = elements(svg, "grid", "text")
+  var shown = ""
+  for box in elements(svg, "grid", "rect").sorted_by(box => (number(box, "y"), number(box, "x"))) {
+    inside = labels.filter(label => {
+      0 < number(label, "x") - number(box, "x") < 40
+        and 0 < number(label, "y") - number(box, "y") < 40
+    })
+
+    if inside.is_empty() {
+      shown.add(if box.contains("fill=\"white\"") { "_" } else { "#" })
+    }
+
+    for label in inside { shown.add(content(label)) }
+  }
+
+  shown
+}
+
+// Returns the letters above each of the grid's columns, from the top down.
+fn drawn_pools(svg: Str) -> List<List<Text>> {
+  letters = elements(svg, "pools", "text").sorted_by(letter => number(letter, "y"))
+  boxes = elements(svg, "grid", "rect")
+  top_row = boxes.filter(box => number(box, "y") == number(boxes[0], "y"))
+  top_row.map(box => {
+    above = letters.filter(letter => {
+      0 < number(letter, "x") - number(box, "x") < 40 and number(letter, "y") < number(box, "y")
+    })
+
+    above.map(letter => content(letter))
+  })
+}
+
+fn drawn_answer(svg: Str) -> List<Text> {
+  elements(svg, "answer", "text").map(line => content(line))
+}
+
+test "the grid shows starters and punctuation in place, and hides the other letters" {
+  var squares = puzzle_of("Don't go, dear!", 6).squares
+  squares[6] = :starter("G")
+  svg = draw(Puzzle(squares, 6), "", "")
+  expect drawn_grid(svg) == "___'_#G_,#____!###"
+  expect drawn_pools(svg).map(pool => pool.join("")) == ["AD", "OOR", "N", "", "DT", "E"]
+}
+
+test "any puzzle is drawn as it is" (pieces: Pieces, width: SmallWidth) {
+  text = typed_from(pieces).words().list().join(" ")
+  puzzle = puzzle_of(text, width)
+  svg = draw(puzzle, "Title", text)
+  hidden = text.lower_ascii().replace("a", "_").replace("b", "_").replace("c", "_")
+  expect drawn_grid(svg) == hidden.replace(" ", "#").pad_end(text.size.round_up(width), '#')
+  expect drawn_pools(svg) == puzzle.pools
+  expect drawn_answer(svg).join(" ") == text
+}
+
+test "a long answer is wrapped at its spaces, and is upside down below the grid" {
+  answer = "Don't count your chickens & ducks before they hatch. ".repeat(4) + "W".repeat(50)
+  svg = draw(puzzle_of(answer, 12), "Title", answer)
+  expect drawn_answer(svg).size > 1 and drawn_answer(svg).join(" ") == answer
+  expect number(svg, "width") > 50 * 14
+
+  turn = between(svg, "transform=\"rotate(", ")\">\n<g id=\"answer\"")
+  [angle, _, center] = turn.words().map(word => word.to_int() else -1) else panic("expected a turn")
+  expect angle == 180
+  grid_bottom = (elements(svg, "grid", "rect").map(box => number(box, "y")).max() else 0) + 40
+  for line in elements(svg, "answer", "text") {
+    expect grid_bottom < 2 * center - number(line, "y") < number(svg, "height")
+  }
+}
+
+test "markup in a title or a saying is only text" {
+  svg = draw(puzzle_of("<b>", 2), "<b>\u{1}", "<b>")
+  expect not svg.contains("<b>") and not svg.contains("\u{1}")
+}
