@@ -30,6 +30,14 @@ pub fn Puzzle.new(take squares: List<Square>, width: Width) -> Puzzle {
   Puzzle { squares, width, pools }
 }
 
+// Returns the same puzzle with one more letter filled in, and taken out of its pool.
+pub fn Puzzle.with_starter(self, place: Size) -> Puzzle {
+  var squares = copy @squares
+  :blank(letter) = @squares[place] else panic("a starter has to go in an empty square")
+  squares[place] = :starter(letter)
+  Puzzle(squares, @width)
+}
+
 pub fn Puzzle.rows(self) -> Size { @squares.size.ceil_div(@width) }
 
 // The last row is filled out with dark squares.

@@ -1,0 +1,54 @@
+import ./helpers { Pieces, SmallWidth, puzzle_of, typed_from }
+import ./puzzle { Width }
+import ./saying { Saying }
+
+fn given_away(typed: Str, width: Width, starters: [Size] = []) -> List<Text> {
+  var puzzle = puzzle_of(typed, width)
+  for place in starters { puzzle = puzzle.with_starter(place) }
+  Saying.parse(typed).words.filter(word => is_given_away(puzzle, word)).map(word => word.text())
+}
+
+test "a single row gives everything away" {
+  expect given_away("Be kind.", 8) == ["BE", "KIND"]
+  expect free_letter_count(puzzle_of("Be kind.", 8)) == 6
+}
+
+test "a word with nothing above or below it is given away" {
+  // W E   G O   U P
+  // S O   I T
+  expect given_away("we go up so it", 9) == ["UP"]
+}
+
+test "repeats of one letter are no choice at all" {
+  expect given_away("no no no", 3) == ["NO", "NO", "NO"]
+}
+
+test "starters can give away their own word, and the one that's left in the pools" {
+  expect given_away("we go", 3, starters: [0]) == []
+  expect given_away("we go", 3, starters: [0, 1]) == ["WE", "GO"]
+}
+
+test "a word that can be read across the pools is given away" {
+  // The pools read CAT over DOZ, but CAG over DOT.
+  expect given_away("cat doz", 4) == ["CAT", "DOZ"]
+  expect given_away("cat dog", 4) == []
+  expect given_away("can't zzzzz", 6) == ["CAN'T", "ZZZZZ"]
+  expect given_away("am so", 3) == []
+}
+
+test "a word that runs on to the next row can't be read across the pools" {
+  // The pools read BCA over YXZ, and both words start in the third column.
+  expect given_away("1 abc 1 zyx", 3) == []
+}
+
+test "a letter is free if its column has no other" (pieces: Pieces, width: SmallWidth) {
+  text = Saying.parse(typed_from(pieces)).text.upper_ascii()
+  for at, letter in text.bytes {
+    var has_choice = false
+    for other in at % width..text.size by width {
+      if text[other].is_letter() and text[other] != letter { has_choice = true }
+    }
+
+    expect is_free(puzzle_of(text, width), at) == (letter.is_letter() and not has_choice)
+  }
+}
