@@ -25,6 +25,10 @@ pub fn free_letter_count(puzzle: Puzzle) -> Size {
   count
 }
 
+pub fn given_away_count(puzzle: Puzzle, words: [Word]) -> Size {
+  words.count(word => is_given_away(puzzle, word))
+}
+
 pub fn is_given_away(puzzle: Puzzle, word: Word) -> Bool {
   places = word.places()
   places.all(place => is_free(puzzle, place)) or is_spelled_out(puzzle, word, places)

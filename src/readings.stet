@@ -62,6 +62,19 @@ pub fn Solver.rivals(self, starters: Set<Size>, limits: Limits) -> Rivals {
   search.rivals
 }
 
+// For each square, returns how many wrong letters can't be ruled out without a search.
+pub fn Solver.doubts(self, starters: Set<Size>) -> List<Size> {
+  var choices = @slots.map(slot => slot.choice_given(starters)), steps: Size = 0
+  if not @narrow(edit choices, edit steps) { panic("the saying itself is always a reading") }
+
+  var doubts: List<Size> = List.filled(@square_count, 0)
+  for index, slot in @slots {
+    for offset, place in slot.places { doubts[place] = choices[index].tiles[offset].size - 1 }
+  }
+
+  doubts
+}
+
 pub fn Rivals.is_ruled_out(self) -> Bool { @count == 0 and @is_complete }
 
 fn tiles_of(letters: [Size], places: [Size], width: Width) -> List<Tile> {

@@ -1,0 +1,51 @@
+// Chooses letters to fill in, so that the saying is the only reading left.
+import ./giveaways
+import ./puzzle { Puzzle }
+import ./readings { Limits, Solver }
+import ./saying { Word }
+
+// Returns the positions of the starters for a puzzle that has none yet. Where a search runs out of
+// steps, the letter is filled in to be safe, so tight limits cost starters but never a second
+// reading.
+pub fn choose(bare: Puzzle, words: [Word], solver: Solver, limits: Limits) -> Set<Size> {
+  require limits.readings > 0
+
+  // A search that ran to its end found no other reading.
+  claim solver.rivals(result, limits).is_ruled_out()
+
+  var puzzle = copy bare, chosen = Set<Size>()
+  loop {
+    rivals = solver.rivals(chosen, limits)
+    if rivals.is_ruled_out() { break }
+
+    weights = if rivals.count > 0 { rivals.disputes } else { solver.doubts(chosen) }
+    place = most_useful(puzzle, words, weights)
+    _ = chosen.add(place)
+    puzzle = puzzle.with_starter(place)
+  }
+
+  // Later starters often do the work of earlier ones.
+  for place in chosen.keys() {
+    others = chosen.difference(Set.of([place]))
+    if solver.rivals(others, limits).is_ruled_out() { chosen = others }
+  }
+
+  chosen
+}
+
+// Of the squares that have any weight, returns the heaviest that gives away the fewest words.
+fn most_useful(puzzle: Puzzle, words: [Word], weights: [Size]) -> Size {
+  var places: List<Size> = List.filled_by(weights.size, place => place)
+  places.retain(place => weights[place] > 0)
+  places.sort_by_int(place => -weights[place])
+
+  already = giveaways.given_away_count(puzzle, words)
+  var costs = List<Size>()
+  for place in places {
+    cost = giveaways.given_away_count(puzzle.with_starter(place), words)
+    if cost <= already { return place }
+    costs.push(cost)
+  }
+
+  places[costs.find_min_by(cost => cost) else panic("an unsettled puzzle has a square in doubt")]
+}
