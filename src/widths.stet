@@ -1,0 +1,84 @@
+// Makes a puzzle at each width, and picks the best.
+import ./giveaways
+import ./lexicon { Lexicon }
+import ./puzzle { Puzzle, Width }
+import ./readings { Limits, Rivals, Solver }
+import ./saying { Saying }
+import ./starters
+
+// Fewer rows leave the reader little to choose from, and more make a slog.
+const ideal_rows = 4
+const min_usual_rows = 2
+const max_usual_rows = 6
+
+// Any more columns than this are too small to write in on a printed page.
+const max_usual_width = 28
+
+// A saying that's too long for the usual rows still gets a choice of widths.
+const min_choices = 6
+
+// Readings multiply, so a long saying can have too many to count.
+const limits = Limits { readings: 1000, steps: 2_000_000 }
+
+// The finished puzzle for one width, and how good it is.
+pub data Trial {
+  puzzle: Puzzle,
+  // The competing readings that there were before any starters.
+  rivals: Rivals,
+  starters: Size,
+  free_letters: Size,
+  given_away: List<Text>,
+}
+
+// Returns the widths to compare, given any bounds that the user chose. A grid is never wider than
+// its saying, so the list is empty if `at_least` is.
+pub fn to_compare(square_count: Width, at_least: Width?, at_most: Width?) -> List<Width> {
+  usual_widest = min(square_count.ceil_div(min_usual_rows), max_usual_width)
+  widest = min(at_most else max(usual_widest, at_least else 1), square_count)
+  usual_narrowest = min(square_count.ceil_div(max_usual_rows), widest - min_choices + 1)
+  narrowest = at_least else min(max(usual_narrowest, 2), widest)
+
+  var widths = List<Width>()
+  for width in narrowest..=widest { widths.push(width) }
+  widths
+}
+
+pub fn try_width(quote: Saying, lexicon: Lexicon, width: Width) -> Trial {
+  solver = Solver(quote, lexicon, width)
+  var puzzle = Puzzle(quote.squares, width)
+  places = starters.choose(puzzle, quote.words, solver, limits)
+  for place in places { puzzle = puzzle.with_starter(place) }
+
+  given_away = quote.words.filter(word => giveaways.is_given_away(puzzle, word))
+  Trial {
+    rivals: solver.rivals(Set(), limits),
+    starters: places.size,
+    free_letters: giveaways.free_letter_count(puzzle),
+    given_away: given_away.map(word => word.text()),
+    puzzle,
+  }
+}
+
+// Returns the position of the best trial, or the first of them if several are as good.
+pub fn best(trials: [Trial]) -> Size {
+  require not trials.is_empty()
+
+  claim result < trials.size
+
+  // No other width gives away fewer words, or as few words and fewer letters.
+  claim every other in trials {
+    trials[result].given_away.size < other.given_away.size
+      or (trials[result].given_away.size == other.given_away.size
+        and trials[result].free_letters <= other.free_letters)
+  }
+
+  // Whatever else is weighed, nobody is handed a whole word when some width would hand out none.
+  claim if trials.any(other => other.given_away.is_empty()) { trials[result].given_away.is_empty() }
+
+  trials.find_min_by(trial => trial.flaws()) else panic("there's at least one trial")
+}
+
+// The worst kind of flaw comes first.
+fn Trial.flaws(self) -> (Size, Size, Size, Size) {
+  (@given_away.size, @free_letters, @rivals.count, (@puzzle.rows() - ideal_rows).abs())
+}

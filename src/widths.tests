@@ -1,0 +1,67 @@
+import ./helpers { Pieces, other_readings, puzzle_of, typed_from, word_list_without }
+
+fn ends(widths: [Width]) -> (Int?, Int?) { (widths.first(), widths.last()) }
+
+fn trial(words: Size, letters: Size, readings: Size, width: Width) -> Trial {
+  Trial {
+    puzzle: puzzle_of("twelve chars", width),
+    rivals: Rivals { count: readings, is_complete: true, disputes: [] },
+    starters: 0,
+    free_letters: letters,
+    given_away: List.filled(words, "WORD"),
+  }
+}
+
+test "the usual widths make two to six rows, and fit on a page" {
+  expect ends(to_compare(30, none, none)) == (5, 15)
+  expect ends(to_compare(100, none, none)) == (17, 28)
+  expect ends(to_compare(1000, none, none)) == (23, 28)
+  expect to_compare(8, none, none) == [2, 3, 4]
+  expect to_compare(each(1, 2), none, none) == [1]
+}
+
+test "the user's bounds replace the usual ones" {
+  expect to_compare(100, 3, 5) == [3, 4, 5]
+  expect to_compare(100, 40, none) == [40]
+  expect ends(to_compare(100, none, 10)) == (5, 10)
+  expect to_compare(8, 7, 1_000_000_000) == [7, 8]
+  expect to_compare(8, 9, none) == []
+}
+
+test "bounds that can be met always leave a width" (squares: Width, low: Width?, high: Width?) {
+  count = 1 + squares % 500
+  widths = to_compare(count, low, high)
+  expect widths.all(width => (low else 1) <= width <= min(high else count, count))
+  expect widths.is_empty() == ((low else 1) > min(high else count, count))
+}
+
+test "whole words count most, then free letters, then readings, and then the shape" {
+  expect best([trial(1, 1, 0, 3), trial(0, 9, 9, 6)]) == 1
+  expect best([trial(0, 2, 0, 3), trial(0, 1, 9, 6)]) == 1
+  expect best([trial(0, 1, 2, 3), trial(0, 1, 1, 6)]) == 1
+  expect best([trial(0, 1, 1, 2), trial(0, 1, 1, 3), trial(0, 1, 1, 6)]) == 1
+}
+
+test "a width that gives away a word loses, even to one that needs a starter" {
+  quote = Saying.parse("cat dog")
+  lexicon = Lexicon(quote, "cat dog")
+  trials: List<Trial> = [try_width(quote, lexicon, 7), try_width(quote, lexicon, 4)]
+  expect trials.map(each => (each.starters, each.given_away)) == [(0, ["CAT", "DOG"]), (1, [])]
+  expect best(trials) == 1
+}
+
+test "every width's puzzle holds the saying, and has no other reading" (
+  pieces: Pieces,
+  omitted: u32,
+) {
+  quote = Saying.parse(typed_from(pieces))
+  listed = word_list_without(omitted)
+  lexicon = Lexicon(quote, listed.join("\n"))
+  for width in to_compare(quote.squares.size, none, none) {
+    puzzle = try_width(quote, lexicon, width).puzzle
+    solved =
+      puzzle.squares.map(square => if square is :starter(letter) { :blank(letter) } else { square })
+    expect quote.squares == solved
+    expect other_readings(puzzle, listed) == []
+  }
+}
