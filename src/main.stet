@@ -2,24 +2,40 @@
 import cli
 import io
 import system
+import ./lexicon { Lexicon }
 import ./picture
-import ./puzzle { Puzzle, Width }
-import ./saying { Saying, SayingError }
+import ./puzzle { Width }
+import ./saying { Saying }
+import ./summary
+import ./widths
 
 // Makes a drop-quote puzzle from a saying, and prints it as SVG.
 data Options {
   saying: Text?,  // the saying, in quotes. Without it, standard input is read
-  width: Width,  // the number of columns
+  words: cli.File,  // the words that readers know, one on each line
+  width: Width?,  // use this many columns, and compare no others
+  min_width: Width?,  // the narrowest grid to compare
+  max_width: Width?,  // the widest grid to compare
+  compare: Bool,  // show how each width did, on standard error
   title: Text = "Letters Fallen From a Saying",  // the heading above the puzzle
   out: cli.File?,  // save the SVG here, and don't print it
 }
+  where width is none or (min_width is none and max_width is none),
+    "--width can't go with --min-width or --max-width",
+    max_width is not some(widest) or (min_width else 1) <= widest,
+    "--min-width is above --max-width"
 
 Options is cli.Cli {
-  saying as "SAYING", width as "--width N", out as "-o --out FILE"
+  saying as "SAYING",
+  words as "-w --words FILE",
+  width as "--width N",
+  min_width as "--min-width N",
+  max_width as "--max-width N",
+  out as "-o --out FILE"
 }
 
 // The ways that a run can fail. Each one holds the message for the user.
-type Failure = bad_saying(Text) | read_failed(Text) | write_failed(Text)
+type Failure = bad_saying(Text) | bad_input(Text) | write_failed(Text)
 
 fn read_saying(given: Text?) -> Saying {
   typed = given else read_input()
@@ -32,20 +48,47 @@ fn read_saying(given: Text?) -> Saying {
 }
 
 fn read_input() -> Text {
-  input = io.read_stdin() catch e { fail Failure.read_failed("{e}") }
+  input = io.read_stdin() catch e { fail Failure.bad_input("{e}") }
   input.into_text() else fail Failure.bad_saying("the saying isn't UTF-8")
 }
 
+fn read_lexicon(quote: Saying, path: Path) -> Lexicon {
+  word_list = io.read_text(path) catch e { fail Failure.bad_input("{e}") }
+  Lexicon(quote, word_list) catch _ { fail Failure.bad_input("the word list has no words") }
+}
+
+fn protect_word_list(word_list: Path, out: Path) {
+  is_same = io.is_same_file(word_list, out) catch e { fail Failure.bad_input("{e}") }
+  if is_same {
+    fail Failure.bad_input("--out would overwrite the word list")
+  }
+}
+
 fn run(options: Options) {
+  if options.out is some(out) { protect_word_list(options.words.path(), out.path()) }
   quote = read_saying(options.saying)
-  if options.width > quote.squares.size {
-    fail Failure.bad_saying("the saying has too few squares for a width of {options.width}")
+  lexicon = read_lexicon(quote, options.words.path())
+
+  choices = widths.to_compare(
+    quote.squares.size,
+    options.width else options.min_width,
+    options.width else options.max_width,
+  )
+  if choices.is_empty() {
+    fail Failure.bad_saying(
+      "the saying is too short for that width: it has {quote.squares.size.with_noun("square", "squares")}"
+    )
   }
 
-  svg = picture.draw(Puzzle(quote.squares, options.width), options.title, quote.text)
+  trials = choices.map(width => widths.try_width(quote, lexicon, width))
+  best = widths.best(trials)
+  svg = picture.draw(trials[best].puzzle, options.title, quote.text)
   io.save_or_print(options.out?.path(), add => add(svg)) catch e {
     fail Failure.write_failed("the puzzle couldn't be written: {e}")
   }
+
+  if options.compare { io.print_error(summary.comparison(trials, best)) }
+  io.print_error(summary.of_choice(trials[best], lexicon.unlisted))
 }
 
 // Prints the message on standard error, with any control characters escaped, and returns the code.
@@ -58,7 +101,7 @@ fn main() -> u8 {
   run(options) catch failure {
     return match failure {
       :bad_saying(message) => report_error(1, message)
-      :read_failed(message) => report_error(2, message)
+      :bad_input(message) => report_error(2, message)
       :write_failed(message) => report_error(3, message)
     }
   }

@@ -1,7 +1,11 @@
 // These tests run the real main on a simulated machine.
-import server/scenarios { CommandResult, read_file, run_command }
+import server/scenarios { CommandResult, read_file, run_command, write_file }
 
-fn with_tool(scene: fn()) { scenarios.run(main, autostart: false, scene) }
+const word_list = "a\nbe\ncat\ncot\ndag\ndog\nkind\n"
+
+fn with_tool(scene: fn()) {
+  scenarios.run(main, autostart: false, files: [("words", word_list)], scene)
+}
 
 fn refusal(exit_code: Int, message: Str) -> CommandResult {
   CommandResult { exit_code, stderr: "dropquote: {message}\n" }
@@ -9,29 +13,82 @@ fn refusal(exit_code: Int, message: Str) -> CommandResult {
 
 test "the saying comes from an argument or standard input, and is printed or saved" with scenarios {
   with_tool(() => {
-    printed = run_command("'Be kind.' --width 3")
+    printed = run_command("'Be kind.' -w words")
     expect printed.exit_code == 0 and printed.stdout.contains(">Be kind.</text>")
-    expect run_command("--width 3", input: "Be\nkind.\n") == printed
-    expect run_command("'Be kind.' --width 3 -o a.svg") == CommandResult { ..printed, stdout: "" }
+    expect run_command("-w words", input: "Be\nkind.\n") == printed
+    expect run_command("'Be kind.' -w words -o a.svg") == CommandResult { ..printed, stdout: "" }
     expect read_file("a.svg") == printed.stdout
+  })
+}
+
+test "widths are compared, and the best is the one that's drawn" with scenarios {
+  with_tool(() => {
+    compared = run_command("'Cat, dog' -w words --min-width 4 --max-width 8 --compare")
+    expect compared.stderr == """
+      width  rows  competing  starters  free letters  words given away
+        * 4     2          0         0             2  -
+          5     2          3         2             4  -
+          6     2          0         0             2  -
+          7     2          0         0             4  -
+          8     1          0         0             6  CAT DOG
+
+      Width 4, 2 rows. Competing readings: 0. Starter letters: 0.
+
+      """
+    expect compared.stdout == run_command("'Cat, dog' -w words --width 4").stdout
+  })
+}
+
+test "starters are drawn and reported" with scenarios {
+  with_tool(() => {
+    made = run_command("'cat dog' -w words --width 4 --title Pets")
+    expect made.stderr == "Width 4, 2 rows. Competing readings: 3. Starter letters: 2.\n"
+    expect made.stdout.contains("\"#a3402a\">C</text>")
+      and made.stdout.contains("\"#a3402a\">A</text>")
+    expect made.stdout.contains(">Pets</text>")
+  })
+}
+
+test "the maker hears of words that are given away or unlisted" with scenarios {
+  with_tool(() => {
+    expect run_command("Zelda -w words --width 5").stderr == """
+      Width 5, 1 row. Competing readings: 0. Starter letters: 0.
+      No width that was tried hides every word. Given away: ZELDA
+      Not in the word list: ZELDA
+
+      """
   })
 }
 
 test "a saying that can't make a puzzle is refused" with scenarios {
   with_tool(() => {
-    expect run_command("'1 2 3' --width 2") == refusal(1, "the saying has no letters")
-    expect run_command("--width 2", input: [0xff]) == refusal(1, "the saying isn't UTF-8")
-    expect run_command("--width 2", input: "a\u{1}")
+    expect run_command("'1 2 3' -w words") == refusal(1, "the saying has no letters")
+    expect run_command("-w words", input: [0xff]) == refusal(1, "the saying isn't UTF-8")
+    expect run_command("-w words", input: "a\u{1}")
       == refusal(1, "the saying has a character that can't be printed: U+0001")
-    expect run_command("Hi --width 3")
-      == refusal(1, "the saying has too few squares for a width of 3")
+    expect run_command("Hi -w words --width 3")
+      == refusal(1, "the saying is too short for that width: it has 2 squares")
+  })
+}
+
+test "the word list has to have words, and is never overwritten" with scenarios {
+  with_tool(() => {
+    write_file("empty", "\n")
+    expect run_command("Hi -w empty") == refusal(2, "the word list has no words")
+    expect run_command("Hi -w lost") == refusal(2, "\"lost\": no such file or folder")
+    expect run_command("Hi -w words -o ./words")
+      == refusal(2, "--out would overwrite the word list")
+    expect read_file("words") == word_list
   })
 }
 
 test "a wrong option exits with 2, and a failed save with 3" with scenarios {
   with_tool(() => {
-    expect run_command("Hi --width 0").exit_code == 2
-    expect run_command("Hi --width 1 -o no/a.svg")
+    expect run_command("Hi").exit_code == 2
+    expect run_command("Hi -w words --width 0").exit_code == 2
+    expect run_command("Hi -w words --width 1 --max-width 2").exit_code == 2
+    expect run_command("Hi -w words --min-width 2 --max-width 1").exit_code == 2
+    expect run_command("Hi -w words -o no/a.svg")
       == refusal(3, "the puzzle couldn't be written: \"no/a.svg\": no such file or folder")
   })
 }

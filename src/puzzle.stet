@@ -2,7 +2,7 @@
 import unicode
 import ./saying { Square }
 
-pub type Width = Size where it >= 1
+pub type Width = Int where it >= 1
 
 // The squares run across each row in turn, so a word may go on in the next row.
 pub type Puzzle {

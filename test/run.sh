@@ -18,10 +18,11 @@ expect_text() {
   grep -qF -- "$2" "$1" || { echo "expected '$2' in $1, but got: $(cat "$1")"; exit 1; }
 }
 
-expect_exit 0 "$PROGRAM" 'Waste not, want not.' --width 5
+printf 'waste\nwant\nnot\n' > words
+expect_exit 0 "$PROGRAM" 'Waste not, want not.' --words words
 expect_text out '>Waste not, want not.</text>'
 
-expect_exit 1 "$PROGRAM" '?!' --width 1
+expect_exit 1 "$PROGRAM" '?!' --words words
 expect_text err 'no letters'
 
 expect_exit 0 "$PROGRAM" --help
