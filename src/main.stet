@@ -1,5 +1,6 @@
 // The command: reads a saying, and prints or saves its drop-quote puzzle.
 import cli
+import cores
 import io
 import system
 import ./lexicon { Lexicon }
@@ -80,7 +81,7 @@ fn run(options: Options) {
     )
   }
 
-  trials = choices.map(width => widths.try_width(quote, lexicon, width))
+  trials = cores.map(choices, width => widths.try_width(quote, lexicon, width))
   best = widths.best(trials)
   svg = picture.draw(trials[best].puzzle, options.title, quote.text)
   io.save_or_print(options.out?.path(), add => add(svg)) catch e {

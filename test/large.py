@@ -1,0 +1,64 @@
+#!/usr/bin/env python3
+# Runs the built program, $PROGRAM, on a long saying and a large word list, and reads its SVG back
+# with a real XML parser.
+import os
+import random
+import subprocess
+import unicodedata
+import xml.etree.ElementTree as xml
+
+SAYING = (
+    "“Don’t fret, my dears,” said Grandma Zoë; “a stitch in time saves 9, salt & pepper mend most "
+    "soups, and a well-baked pie <with cream> says more than any sermon—so wash your hands, and "
+    "sit down!”"
+)
+
+
+def group(svg, name, tag):
+    return svg.findall(f".//{{*}}g[@id='{name}']/{{*}}{tag}")
+
+
+def is_over(text, box):
+    return 0 < int(text.get("x")) - int(box.get("x")) < int(box.get("width"))
+
+
+def is_inside(text, box):
+    return is_over(text, box) and 0 < int(text.get("y")) - int(box.get("y")) < int(box.get("height"))
+
+
+# Made-up words from the commonest letters compete with a saying far more than real ones do.
+random.seed(1)
+with open("words", "w") as words:
+    for _ in range(300_000):
+        print("".join(random.choices("etaoinshrdlucmfwyp", k=random.randint(2, 9))), file=words)
+
+made = subprocess.run(
+    [os.environ["PROGRAM"], "--words", "words"], input=SAYING.encode(), capture_output=True
+)
+assert made.returncode == 0, made.stderr
+svg = xml.fromstring(made.stdout)
+
+assert " ".join(line.text for line in group(svg, "answer", "text")) == SAYING
+
+boxes = group(svg, "grid", "rect")
+labels = group(svg, "grid", "text")
+top_row = [box for box in boxes if box.get("y") == boxes[0].get("y")]
+assert len(SAYING) <= len(boxes) < len(SAYING) + len(top_row)
+
+missing = [[] for _ in top_row]
+starters = 0
+for at, (box, character) in enumerate(zip(boxes, SAYING.upper().ljust(len(boxes)))):
+    shown = "".join(label.text for label in labels if is_inside(label, box))
+    if character.isalpha() and shown == "":
+        missing[at % len(top_row)].append(character)
+    else:
+        assert shown == character.strip(), (at, shown, character)
+        starters += character.isalpha()
+    assert (box.get("fill") == "white") == character.isalpha(), at
+
+assert starters > 0 and f"Starter letters: {starters}." in made.stderr.decode()
+
+pooled = sorted(group(svg, "pools", "text"), key=lambda letter: int(letter.get("y")))
+for box, letters in zip(top_row, missing):
+    letters.sort(key=lambda letter: unicodedata.normalize("NFD", letter))
+    assert [letter.text for letter in pooled if is_over(letter, box)] == letters
