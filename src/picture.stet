@@ -16,8 +16,10 @@ const accent = "#a3402a"
 const pool_tint = "#f6ecd6"
 const mark_tint = "#dfe4e9"
 
-const instructions = "Drop each letter into an empty square directly below it. Dark squares "
-  + "separate the words, which may run on to the next row."
+const instructions: List<Text> = [
+  "Drop each letter into an empty square directly below it.",
+  "Dark squares separate words, which may run on to the next row.",
+]
 
 table Role     | font_size: Int | weight: Str | slant: Str {
   title        | 26             | "bold"      | "normal"
@@ -34,7 +36,7 @@ pub fn draw(puzzle: Puzzle, title: Str, answer: Str) -> Text {
     max(widest_word(title, :title), widest_word(answer, :answer)),
   )
   var page = Page { width: content_width + 2 * margin }
-  page.add_paragraph(title, :title)
+  page.add_paragraph(page.lines_of(title, :title), :title)
   page.add_paragraph(instructions, :instructions)
   page.add_pools(puzzle)
   page.add_grid(puzzle)
@@ -52,8 +54,7 @@ pub fn draw(puzzle: Puzzle, title: Str, answer: Str) -> Text {
   svg.xml()
 }
 
-fn Page.add_paragraph(edit self, text: Str, role: Role) {
-  lines = @lines_of(text, role)
+fn Page.add_paragraph(edit self, lines: [Text], role: Role) {
   @parts.push(paragraph(lines, role, @width / 2, @bottom))
   @bottom += lines.size * role.line_height() + 8
 }
