@@ -15,5 +15,25 @@
 2. Each pool is in alphabetical order, so its order says nothing about the rows.
 3. The answer has the saying's words and punctuation, and so does the solved grid.
 4. A reader who fills the grid with words from the list can only arrive at the saying.
-5. A starter letter is only filled in where the puzzle needs it.
-6. A width that gives away whole words is never chosen over one that gives away fewer.
+5. A starter letter is only filled in where the puzzle needs it, or where a search was cut short
+   before it could tell.
+6. A width that gives away whole words is never chosen over a compared one that gives away fewer.
+
+## Other rules
+- Words run on from one row to the next, and a space keeps its dark square even at a row's edge.
+- The widths that are compared by default make two to six rows, and are at most 28 columns. A long
+  saying gets widths 23 to 28, however many rows that makes, and a very short one starts at 2.
+- A width beyond the saying's length is refused, except as `--max-width`.
+- If every compared width gives away a word, the best is still used, and its words are named.
+- The grid is in capitals, and the answer keeps the case that was typed. Any run of white space is
+  one space, and invisible characters take no square. A control character is refused.
+- Digits and symbols are printed in place, like punctuation.
+- An apostrophe between letters is part of its word, straight or curly. A hyphen separates words.
+  The word list is split into words in the same way, and its case is ignored.
+- An accented letter differs from the plain one, and follows it in a pool. Letters with no plain
+  form, such as Æ and ß, come after Z. The grid always runs from left to right.
+- Counting stops at 1,000 readings, or after a fixed amount of work, so the same input always gives
+  the same puzzle. A count that was cut short is shown as `12+`, or as `unknown` if it found none.
+- Starters are chosen one at a time, avoiding any that would give away a word while another will do.
+  So they aren't always the fewest possible.
+- Everything but the SVG goes to standard error. `--out` never overwrites the word list.
