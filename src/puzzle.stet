@@ -63,6 +63,11 @@ fn pool_of(squares: [Square], width: Width, column: Size) -> List<Text> {
 
   var pool = List<Text>()
   for at, square in squares {
+    invariant every letter: Text {
+      pool.count_of(letter) == range_list(0, at)
+        .count(place => place % width == column and squares[place] == :blank(letter))
+    }
+
     if at % width == column and square is :blank(letter) { pool.push(letter) }
   }
 
