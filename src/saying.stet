@@ -55,26 +55,34 @@ pub fn Word.places(self) -> List<Size> {
   places
 }
 
+// Spaces are split off first, or one would share its square with a joiner or an accent after it.
 fn squares_of(text: Str) -> List<Square> {
   var squares = List<Square>()
-  for piece in unicode.graphemes(text) {
-    if not is_invisible(piece) { squares.push(square_of(piece)) }
+  for chunk in text.split(' ') {
+    if not squares.is_empty() { squares.push(:gap) }
+    for piece in unicode.graphemes(chunk) {
+      if not is_invisible(piece) { squares.push(square_of(piece)) }
+    }
   }
 
   squares
 }
 
 fn square_of(piece: Str) -> Square {
-  if piece.chars.all(c => c.is_space()) { return :gap }
-  if is_apostrophe(piece) or not piece.chars.any(c => unicode.is_letter(c)) { return :mark(piece) }
+  capital = capital_of(piece)
+  if is_apostrophe(capital) { return :mark(capital) }
+  if piece.chars.any(c => unicode.is_letter(c)) { :blank(capital) } else { :mark(piece) }
+}
 
-  // Going a character at a time keeps ß in one square, where `unicode.upper` would make it SS.
+// Leaves out invisible characters. Going a character at a time keeps ß in one square, where
+// `unicode.upper` would make it SS.
+fn capital_of(piece: Str) -> Text {
   var capital = ""
   for c in unicode.nfd(piece).chars {
     if not unicode.is_default_ignorable(c) { capital.push_char(unicode.upper_char(c)) }
   }
 
-  :blank(unicode.nfc(capital))
+  unicode.nfc(capital)
 }
 
 // A word is a run of letters, which goes on past an apostrophe if another letter follows.

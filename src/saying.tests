@@ -23,6 +23,17 @@ test "a letter takes one square with its accents, however they were typed" {
   expect Saying.parse("ß\u{1eb9}\u{301}").squares == [:blank("ß"), :blank("\u{1eb8}\u{301}")]
 }
 
+test "a space keeps its dark square, whatever follows it" {
+  expect Saying.parse(each("a \u{200d}b", "a \u{200c}b", "a \u{fe0f}b")).squares
+    == [:blank("A"), :gap, :blank("B")]
+  expect Saying.parse("a \u{301}b").squares == [:blank("A"), :gap, :mark("\u{301}"), :blank("B")]
+  expect Saying.parse("a 🏻").squares == [:blank("A"), :gap, :mark("🏻")]
+}
+
+test "an apostrophe is still one with an invisible character after it" {
+  expect spellings("don" + each("'", "’", "ʼ") + each("\u{200c}", "\u{fe0f}") + "t") == ["DON'T"]
+}
+
 test "a saying needs a letter, and has to be printable" {
   expect Saying.parse(each("", " \n", "1 + 1?")) fails :no_letters
   expect Saying.parse("ring\u{7}") fails :unprintable('\u{7}')
