@@ -1,10 +1,9 @@
-import ./helpers { Pieces, SmallWidth, puzzle_of, typed_from }
+import ./helpers { ManyPieces, PageWidth, alphabet, puzzle_of, shown_from, started, typed_from }
 import ./puzzle { Width }
 import ./saying { Saying }
 
 fn given_away(typed: Str, width: Width, starters: [Size] = []) -> List<Text> {
-  var puzzle = puzzle_of(typed, width)
-  for place in starters { puzzle = puzzle.with_starter(place) }
+  puzzle = started(puzzle_of(typed, width), starters)
   Saying.parse(typed).words.filter(word => is_given_away(puzzle, word)).map(word => word.text())
 }
 
@@ -41,14 +40,15 @@ test "a word that runs on to the next row can't be read across the pools" {
   expect given_away("1 abc 1 zyx", 3) == []
 }
 
-test "a letter is free if its column has no other" (pieces: Pieces, width: SmallWidth) {
-  text = Saying.parse(typed_from(pieces)).text.upper_ascii()
-  for at, letter in text.bytes {
+test "a letter is free if its column has no other" (pieces: ManyPieces, width: PageWidth) {
+  grid = shown_from(pieces)
+  puzzle = puzzle_of(typed_from(pieces), width)
+  for at, letter in grid {
     var has_choice = false
-    for other in at % width..text.size by width {
-      if text[other].is_letter() and text[other] != letter { has_choice = true }
+    for other in at % width..grid.size by width {
+      if alphabet.has(grid[other]) and grid[other] != letter { has_choice = true }
     }
 
-    expect is_free(puzzle_of(text, width), at) == (letter.is_letter() and not has_choice)
+    expect is_free(puzzle, at) == (alphabet.has(letter) and not has_choice)
   }
 }

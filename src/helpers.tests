@@ -4,33 +4,130 @@ import ./saying { Saying, Square }
 
 pub fn puzzle_of(typed: Str, width: Width) -> Puzzle { Puzzle(Saying.parse(typed).squares, width) }
 
-// Generated sayings use only a few letters, so that they repeat within a column.
-pub table Piece | text: Str {
-  a             | "a"
-  b             | "B"
-  c             | "c"
-  ab            | "ab "
-  ba            | "ba "
-  space         | " "
-  apostrophe    | "'"
-  ampersand     | "&"
+// Generated sayings use only a few letters, so that they repeat within a column. `shown` is what
+// the solved grid should have, with a bar between its squares.
+pub table Piece | typed: Str         | shown: Str {
+  a             | "a"                | "A"
+  b             | "B"                | "B"
+  c             | "c"                | "C"
+  ab            | "ab "              | "A|B| "
+  ba            | "ba "              | "B|A| "
+  space         | " "                | " "
+  apostrophe    | "'"                | "'"
+  ampersand     | "&"                | "&"
+  accent        | "á"                | "Á"
+  accent_apart  | "a\u{301}b "       | "Á|B| "
+  two_accents   | "b\u{1ea1}\u{301}" | "B|\u{1ea0}\u{301}"
+  curly         | "’"                | "’"
+  curly_word    | "a’b "             | "A|’|B| "
+  straight_word | "b'a "             | "B|'|A| "
+  hyphen        | "ba-"              | "B|A|-"
+  digit         | "ab7"              | "A|B|7"
+  joiner        | "\u{200d}c "       | "C| "
 }
 
+// The model of a reader is too slow for long sayings.
 pub type Pieces = List<Piece> where it.size <= 12
 pub type SmallWidth = Int where 1 <= it <= 8
+pub type ManyPieces = List<Piece> where it.size <= 100
+pub type PageWidth = Int where 1 <= it <= 28
+
+// The letters that generated sayings have, in alphabetical order.
+pub const alphabet: List<Text> = ["A", "Á", "\u{1ea0}\u{301}", "B", "C"]
 
 // Ends with a letter, since a saying has to have one.
-pub fn typed_from(pieces: [Piece]) -> Text { pieces.map(piece => piece.text).join("") + "c" }
+pub fn typed_from(pieces: [Piece]) -> Text { pieces.map(piece => piece.typed).join("") + "c" }
+
+// Returns what each square of the solved grid should show, with a space for a dark one.
+pub fn shown_from(pieces: [Piece]) -> List<Text> {
+  var grid = List<Text>()
+  for piece in pieces {
+    for square in piece.shown.split('|') {
+      if square != " " or (grid.last() else " ") != " " { grid.push(square) }
+    }
+  }
+
+  grid + ["C"]
+}
+
+// Returns the places of some of the grid's letters, chosen by the bits of `given`.
+pub fn starters_from(grid: [Text], given: u32) -> List<Size> {
+  places: List<Size> = List.filled_by(grid.size, at => at)
+  places.filter(at => alphabet.has(grid[at]) and ((given >> (at % 32)) & 1) == 1)
+}
+
+pub fn started(bare: Puzzle, places: [Size]) -> Puzzle {
+  var puzzle = copy bare
+  for place in places { puzzle = puzzle.with_starter(place) }
+  puzzle
+}
+
+// Returns the letters that each column is missing, in alphabetical order.
+pub fn pools_from(grid: [Text], width: Width, starters: [Size]) -> List<List<Text>> {
+  var pools = List.filled(width, List<Text>())
+  for letter in alphabet {
+    for at, square in grid {
+      if square == letter and not starters.has(at) { pools[at % width].push(letter) }
+    }
+  }
+
+  pools
+}
 
 // The short words that generated sayings can spell. A generated word list has some of them.
 const short_words: List<Text> = [
-  "A", "B", "C", "AA", "AB", "AC", "BA", "BB", "BC", "CA", "CB", "CC", "AAB", "ABA", "ABC", "ACB",
-  "BAA", "BAB", "BAC", "BCA", "CAB", "CBA", "CCA", "BBA", "A'B", "B'A", "C'A", "A'C", "AB'C",
-  "ABBA", "CABA", "BAAB",
+  "A",
+  "B",
+  "C",
+  "AA",
+  "AB",
+  "AC",
+  "BA",
+  "BB",
+  "BC",
+  "CA",
+  "CB",
+  "CC",
+  "AAB",
+  "ABA",
+  "ABC",
+  "ACB",
+  "BAA",
+  "BAB",
+  "BAC",
+  "BCA",
+  "CAB",
+  "CBA",
+  "CCA",
+  "BBA",
+  "A'B",
+  "B'A",
+  "C'A",
+  "A'C",
+  "AB'C",
+  "ABBA",
+  "CABA",
+  "BAAB",
+  "Á",
+  "ÁB",
+  "BÁ",
+  "ÁA",
+  "AÁ",
+  "ÁC",
+  "CÁ",
+  "ÁBA",
+  "ABÁ",
+  "BÁB",
+  "Á'B",
+  "B'Á",
+  "B'B",
+  "\u{1ea0}\u{301}",
+  "\u{1ea0}\u{301}B",
+  "A\u{1ea0}\u{301}",
 ]
 
 // Each bit of `omitted` leaves a word out.
-pub fn word_list_without(omitted: u32) -> List<Text> {
+pub fn word_list_without(omitted: u64) -> List<Text> {
   var listed: List<Text> = ["ZEBRA"]
   for bit, word in short_words {
     if ((omitted >> bit) & 1) == 0 { listed.push(word) }
@@ -40,31 +137,40 @@ pub fn word_list_without(omitted: u32) -> List<Text> {
 }
 
 // A slow model of a reader, who drops the pools' letters in every possible way. Returns each full
-// grid, other than the saying, whose words are all listed or in the saying.
-pub fn other_readings(puzzle: Puzzle, listed: [Text]) -> List<Text> {
-  answer = puzzle.squares.map(square => shown(square)).join("")
+// grid, other than the saying, whose words are all listed or in the saying. A single column can
+// have millions, so it stops when it has `enough`.
+pub fn other_readings(puzzle: Puzzle, listed: [Text], enough: Size = 1) -> List<List<Text>> {
+  answer = puzzle.squares.map(square => shown(square))
   known = listed + plain_words(answer)
-  var found = List<Text>()
-  drop_letters(puzzle, puzzle.pools, "", known, edit found)
-  expect found.has(answer)
-  found.filter(reading => reading != answer)
+  var found = List<List<Text>>()
+  drop_letters(puzzle, puzzle.pools, [], known, enough, edit found)
+  expect found.has(answer) or found.size > enough
+  found.filter(reading => reading != answer).first_items(enough)
 }
 
 fn drop_letters(
   puzzle: Puzzle,
   pools: [List<Text>],
-  grid: Str,
+  grid: [Text],
   known: [Text],
-  edit found: List<Text>,
+  enough: Size,
+  edit found: List<List<Text>>,
 ) {
+  if found.size > enough { return }
   square = puzzle.squares.get(grid.size) else {
     if plain_words(grid).all(word => known.has(word)) { found.push(grid) }
     return
   }
 
-  if not plain_words(grid).all(word => known.any(whole => whole.starts_with(word))) { return }
+  // Any words before the last dark square have been looked at already.
+  last_gap = grid.find_last_where(filled => filled == " ") else 0
+  for word in plain_words(grid[last_gap..]) {
+    is_possible = known.any(whole => whole == word or (square != :gap and whole.starts_with(word)))
+    if not is_possible { return }
+  }
+
   if square is not :blank(_) {
-    return drop_letters(puzzle, pools, grid + shown(square), known, edit found)
+    return drop_letters(puzzle, pools, grid + [shown(square)], known, enough, edit found)
   }
 
   column = grid.size % puzzle.width
@@ -72,19 +178,24 @@ fn drop_letters(
     if pools[column][..index].has(letter) { continue }
     var left = copy pools
     _ = left[column].remove(index)
-    drop_letters(puzzle, left, grid + letter, known, edit found)
+    drop_letters(puzzle, left, grid + [letter], known, enough, edit found)
   }
 }
 
+// A mark keeps any joiner that follows it, as an emoji has to, but a reader doesn't see that.
+pub fn visible(marks: Str) -> Text { marks.replace("\u{200d}", "") }
+
 fn shown(square: Square) -> Text {
   match square {
-    :blank(text) | :starter(text) | :mark(text) => text
+    :blank(letter) | :starter(letter) => letter
+    :mark(mark) => visible(mark)
     :gap => " "
   }
 }
 
 // This only knows the punctuation that generated sayings have.
-fn plain_words(grid: Str) -> List<Text> {
-  spaced = grid.replace("&", " ").replace("''", "  ")
+pub fn plain_words(grid: [Text]) -> List<Text> {
+  var spaced = grid.join("").replace("’", "'")
+  for separator in ["&", "-", "7", "''"] { spaced = spaced.replace(separator, " ") }
   spaced.words().map(word => Text(word.trim_chars("'"))).filter(word => word != "")
 }

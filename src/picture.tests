@@ -1,5 +1,9 @@
 // These tests read the SVG back by where things are drawn, as a reader would.
-import ./helpers { Pieces, SmallWidth, puzzle_of, typed_from }
+import ./helpers {
+  ManyPieces, PageWidth, alphabet, pools_from, puzzle_of, shown_from, started, starters_from,
+  typed_from, visible,
+}
+import ./saying { Saying }
 
 fn between(text: Str, before: Str, after: Str) -> Text {
   rest = text.cut_text(before).1 else panic("expected {before} in {text}")
@@ -66,14 +70,21 @@ test "the grid shows starters and punctuation in place, and hides the other lett
   expect drawn_pools(svg).map(pool => pool.join("")) == ["AD", "OOR", "N", "", "DT", "E"]
 }
 
-test "any puzzle is drawn as it is" (pieces: Pieces, width: SmallWidth) {
-  text = typed_from(pieces).words().list().join(" ")
-  puzzle = puzzle_of(text, width)
-  svg = draw(puzzle, "Title", text)
-  hidden = text.lower_ascii().replace("a", "_").replace("b", "_").replace("c", "_")
-  expect drawn_grid(svg) == hidden.replace(" ", "#").pad_end(text.size.round_up(width), '#')
-  expect drawn_pools(svg) == puzzle.pools
-  expect drawn_answer(svg).join(" ") == text
+test "any puzzle is drawn as it is" (pieces: ManyPieces, width: PageWidth, given: u32) {
+  typed = typed_from(pieces)
+  quote = Saying.parse(typed)
+  grid = shown_from(pieces)
+  starters = starters_from(grid, each(0, given))
+  svg = draw(started(Puzzle(quote.squares, width), starters), "Title", quote.text)
+
+  expected = List.filled_by(grid.size.round_up(width), at => {
+    square = grid.get(at) else " "
+    if alphabet.has(square) and not starters.has(at) { "_" } else { square.replace(" ", "#") }
+  })
+
+  expect visible(drawn_grid(svg)) == expected.join("")
+  expect drawn_pools(svg) == pools_from(grid, width, starters)
+  expect drawn_answer(svg).join(" ") == typed.words().list().join(" ")
 }
 
 test "a long answer is wrapped at its spaces, and is upside down below the grid" {

@@ -1,4 +1,6 @@
-import ./helpers { Pieces, SmallWidth, puzzle_of, typed_from }
+import ./helpers {
+  ManyPieces, PageWidth, pools_from, puzzle_of, shown_from, started, starters_from, typed_from,
+}
 
 fn pool_texts(puzzle: Puzzle) -> List<Text> { puzzle.pools.map(pool => pool.join("")) }
 
@@ -32,12 +34,9 @@ test "pools rest on the grid" {
   expect [puzzle.pooled_at(1, 0), puzzle.pooled_at(1, 1)] == [some("A"), none]
 }
 
-test "pools match the text's columns" (pieces: Pieces, width: SmallWidth) {
-  typed = typed_from(pieces)
-  var columns = List.filled(width, List<Text>())
-  for at, byte in typed.words().list().join(" ").upper_ascii().bytes {
-    if byte.is_letter() { columns[at % width].push("{Char(byte)}") }
-  }
-
-  expect puzzle_of(typed, width).pools == columns.map(column => column.sorted())
+test "pools match the text's columns" (pieces: ManyPieces, width: PageWidth, given: u32) {
+  grid = shown_from(pieces)
+  starters = starters_from(grid, each(0, given))
+  expect started(puzzle_of(typed_from(pieces), width), starters).pools
+    == pools_from(grid, width, starters)
 }

@@ -1,4 +1,7 @@
-import ./helpers { Pieces, SmallWidth, other_readings, typed_from, word_list_without }
+import ./helpers {
+  Pieces, SmallWidth, other_readings, shown_from, started, starters_from, typed_from,
+  word_list_without,
+}
 import ./puzzle { Puzzle }
 
 const generous = Limits { readings: 1_000_000, steps: 1_000_000_000 }
@@ -44,24 +47,23 @@ test "a search that stops at a limit says so" {
 test "the count matches trying every drop" (
   pieces: Pieces,
   width: SmallWidth,
-  omitted: u32,
-  given: u8,
+  omitted: u64,
+  given: u32,
 ) {
   quote = Saying.parse(typed_from(pieces))
   listed = word_list_without(omitted)
-  var squares = copy quote.squares, starters = Set<Size>()
-  for at, square in quote.squares {
-    if at < 8 and ((given >> at) & 1) == 1 and square is :blank(letter) {
-      squares[at] = :starter(letter)
-      _ = starters.add(at)
-    }
-  }
+  answer = shown_from(pieces)
+  starters = starters_from(answer, each(0, given))
 
-  expected = other_readings(Puzzle(squares, width), listed)
-  rivals = Solver(quote, Lexicon(quote, listed.join("\n")), width).rivals(starters, generous)
-  expect rivals.is_complete and rivals.count == expected.size
+  limits = Limits { ..generous, readings: 1000 }
+  puzzle = started(Puzzle(quote.squares, width), starters)
+  expected = other_readings(puzzle, listed, enough: limits.readings)
+  solver = Solver(quote, Lexicon(quote, listed.join("\n")), width)
+  rivals = solver.rivals(Set.of(starters), limits)
+  expect rivals.count == expected.size
+  if expected.size == limits.readings { return }
 
-  answer = quote.text.upper_ascii()
+  expect rivals.is_complete
   expect rivals.disputes
     == List.filled_by(answer.size, at => expected.count(other => other[at] != answer[at]))
 }

@@ -1,3 +1,5 @@
+import ./helpers { ManyPieces, plain_words, shown_from, typed_from }
+
 fn spellings(typed: Str) -> List<Text> { Saying.parse(typed).words.map(word => word.text()) }
 
 test "letters become capitals, and everything else keeps its place" {
@@ -48,4 +50,8 @@ test "every letter of any text is in exactly one word" (typed: Text) {
   }
 
   expect saying.words.flat_map(word => word.places()) == letter_places
+}
+
+test "the words are those that a reader sees in the solved grid" (pieces: ManyPieces) {
+  expect spellings(typed_from(pieces)) == plain_words(shown_from(pieces))
 }

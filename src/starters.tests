@@ -1,4 +1,8 @@
-import ./helpers { Pieces, SmallWidth, other_readings, typed_from, word_list_without }
+import random
+import ./helpers {
+  ManyPieces, PageWidth, Pieces, SmallWidth, alphabet, other_readings, plain_words, shown_from,
+  started, typed_from, word_list_without,
+}
 import ./lexicon { Lexicon }
 import ./puzzle { Width }
 import ./saying { Saying }
@@ -13,12 +17,6 @@ fn starters_for(
 ) -> List<Size> {
   solver = Solver(quote, Lexicon(quote, listed.join("\n")), width)
   choose(Puzzle(quote.squares, width), quote.words, solver, limits).keys()
-}
-
-fn started(quote: Saying, width: Width, places: [Size]) -> Puzzle {
-  var puzzle = Puzzle(quote.squares, width)
-  for place in places { puzzle = puzzle.with_starter(place) }
-  puzzle
 }
 
 test "a longer word list can call for more starters" {
@@ -42,14 +40,14 @@ test "a word is given away if nothing else settles the puzzle" {
 test "the starters leave one reading, and each is needed" (
   pieces: Pieces,
   width: SmallWidth,
-  omitted: u32,
+  omitted: u64,
 ) {
   quote = Saying.parse(typed_from(pieces))
   listed = word_list_without(omitted)
   places = starters_for(quote, listed, width, Limits { ..generous, readings: each(1, 1000) })
-  expect other_readings(started(quote, width, places), listed) == []
+  expect other_readings(started(Puzzle(quote.squares, width), places), listed) == []
   for dropped in places {
-    fewer = started(quote, width, places.filter(place => place != dropped))
+    fewer = started(Puzzle(quote.squares, width), places.filter(place => place != dropped))
     expect other_readings(fewer, listed) != []
   }
 }
@@ -57,11 +55,34 @@ test "the starters leave one reading, and each is needed" (
 test "searches that run out of steps still leave one reading" (
   pieces: Pieces,
   width: SmallWidth,
-  omitted: u32,
+  omitted: u64,
   steps: u8,
 ) {
   quote = Saying.parse(typed_from(pieces))
   listed = word_list_without(omitted)
   places = starters_for(quote, listed, width, Limits { ..generous, steps })
-  expect other_readings(started(quote, width, places), listed) == []
+  expect other_readings(started(Puzzle(quote.squares, width), places), listed) == []
+}
+
+// Trying every drop would take too long here, so one other drop is made a reading, by listing its
+// words.
+test "a reading that's planted in a long saying disagrees with a starter" (
+  pieces: ManyPieces,
+  width: PageWidth,
+  seed: u64,
+  swaps: u8,
+) {
+  answer = shown_from(pieces)
+  var planted = copy answer, rng = random.new(seed)
+  for _ in 0..=swaps {
+    at = rng.below(answer.size)
+    below = at + width * (1 + rng.below(3))
+    if below < answer.size and alphabet.has(answer[at]) and alphabet.has(answer[below]) {
+      planted.swap(at, below)
+    }
+  }
+
+  quote = Saying.parse(typed_from(pieces))
+  places = starters_for(quote, plain_words(planted), width, Limits { readings: 20, steps: 5000 })
+  expect planted == answer or places.any(place => planted[place] != answer[place])
 }

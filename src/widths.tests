@@ -52,7 +52,7 @@ test "a width that gives away a word loses, even to one that needs a starter" {
 
 test "every width's puzzle holds the saying, and has no other reading" (
   pieces: Pieces,
-  omitted: u32,
+  omitted: u64,
 ) {
   quote = Saying.parse(typed_from(pieces))
   listed = word_list_without(omitted)
