@@ -17,6 +17,26 @@ pub type Puzzle {
       @pools[column].count_of(letter) == times_missing(@squares, @width, column, letter)
     }
   }
+  // Each pool is in alphabetical order.
+  claim every pool in @pools { is_alphabetical(pool) }
+
+spec fn is_alphabetical(pool: [Text]) -> Bool { pool.sorted((a, b) => comes_before(a, b)) }
+
+// With its accent split off, É comes between E and F, and not after Z.
+spec fn comes_before(a: Text, b: Text) -> Bool { (unicode.nfd(a), a) < (unicode.nfd(b), b) }
+
+// A pool says nothing about the rows: it's the same wherever in the column its letters belong.
+pub proof fn rows_are_hidden(a: Puzzle, b: Puzzle, column: Size) {
+  require column < a.width and column < b.width
+  require every letter: Text {
+    times_missing(a.squares, a.width, column, letter)
+      == times_missing(b.squares, b.width, column, letter)
+  }
+
+  claim a.pools[column] == b.pools[column]
+
+  permutation_sorted(a.pools[column], b.pools[column], (x, y) => comes_before(x, y))
+}
 
 spec fn times_missing(squares: [Square], width: Width, column: Int, letter: Text) -> Int {
   range_list(0, squares.size).count(at => at % width == column and squares[at] == :blank(letter))
@@ -61,6 +81,8 @@ fn pool_of(squares: [Square], width: Width, column: Size) -> List<Text> {
     result.count_of(letter) == times_missing(squares, width, column, letter)
   }
 
+  claim is_alphabetical(result)
+
   var pool = List<Text>()
   for at, square in squares {
     invariant every letter: Text {
@@ -71,7 +93,6 @@ fn pool_of(squares: [Square], width: Width, column: Size) -> List<Text> {
     if at % width == column and square is :blank(letter) { pool.push(letter) }
   }
 
-  // With its accent split off, É comes between E and F, and not after Z.
-  pool.sort_by(letter => unicode.nfd(letter))
+  pool.sort_by(letter => (unicode.nfd(letter), letter[..]))
   pool
 }

@@ -19,6 +19,11 @@ test "an accented letter is next to its plain one" {
   expect pool_texts(puzzle_of("zéfe", 1)) == ["EÉFZ"]
 }
 
+test "the whole alphabet is in order, and letters with no plain form come after it" {
+  expect pool_texts(puzzle_of("ßÆ The quick brown fox jumps over the lazy dog, Ça ñ Ö.", 1))
+    == ["AABCÇDEEEFGHHIJKLMNÑOOOOÖPQRRSTTUUVWXYZÆß"]
+}
+
 test "a starter isn't in its pool" {
   expect pool_texts(Puzzle([:blank("A"), :starter("A"), :starter("B")], 1)) == ["A"]
 }
