@@ -66,6 +66,11 @@ fn protect_word_list(word_list: Path, out: Path) {
 }
 
 fn run(options: Options) {
+  // The grid that's drawn and the answer below it are both the saying that was read.
+  claim before picture.draw(drawn, _, answer) {
+    any read_saying(_) returned said { drawn.solves_to(said) and answer == said.text }
+  }
+
   if options.out is some(out) { protect_word_list(options.words.path(), out.path()) }
   quote = read_saying(options.saying)
   lexicon = read_lexicon(quote, options.words.path())

@@ -1,6 +1,6 @@
 // Wraps a saying's squares across a grid, and pools the letters that each column is missing.
 import unicode
-import ./saying { Square }
+import ./saying { Saying, Square }
 
 pub type Width = Int where it >= 1
 
@@ -42,6 +42,13 @@ spec fn times_missing(squares: [Square], width: Width, column: Int, letter: Text
   range_list(0, squares.size).count(at => at % width == column and squares[at] == :blank(letter))
 }
 
+// True if the solved grid has the saying's letters, punctuation and spaces, square for square.
+pub spec fn Puzzle.solves_to(self, quote: Saying) -> Bool {
+  @squares.size == quote.squares.size and every at, square in @squares {
+    quote.squares[at] == if square is :starter(letter) { :blank(letter) } else { square }
+  }
+}
+
 pub fn Puzzle.new(take squares: List<Square>, width: Width) -> Puzzle {
   claim result.squares == old squares and result.width == width
 
@@ -52,6 +59,10 @@ pub fn Puzzle.new(take squares: List<Square>, width: Width) -> Puzzle {
 
 // Returns the same puzzle with one more letter filled in, and taken out of its pool.
 pub fn Puzzle.with_starter(self, place: Size) -> Puzzle {
+  claim @squares[place] is :blank(letter)
+    and result.squares == @squares.with_item_at(place, :starter(letter))
+  claim result.width == @width
+
   var squares = copy @squares
   :blank(letter) = @squares[place] else panic("a starter has to go in an empty square")
   squares[place] = :starter(letter)

@@ -21,6 +21,7 @@ pub type Saying {
   pub readonly squares: List<Square>,
   pub readonly words: List<Word>,
 }
+  claim every square in @squares { square is not :starter(_) }
 
 pub type SayingError = no_letters | unprintable(Char)
 

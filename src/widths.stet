@@ -44,10 +44,17 @@ pub fn to_compare(square_count: Width, at_least: Width?, at_most: Width?) -> Lis
 }
 
 pub fn try_width(quote: Saying, lexicon: Lexicon, width: Width) -> Trial {
+  // Filling in starters doesn't change the saying.
+  claim result.puzzle.solves_to(quote) and result.puzzle.width == width
+
   solver = Solver(quote, lexicon, width)
   var puzzle = Puzzle(quote.squares, width)
   places = starters.choose(puzzle, quote.words, solver, limits)
-  for place in places { puzzle = puzzle.with_starter(place) }
+  for place in places {
+    invariant puzzle.solves_to(quote) and puzzle.width == width
+
+    puzzle = puzzle.with_starter(place)
+  }
 
   given_away = quote.words.filter(word => giveaways.is_given_away(puzzle, word))
   Trial {
