@@ -21,7 +21,10 @@ pub type Saying {
   pub readonly squares: List<Square>,
   pub readonly words: List<Word>,
 }
-  claim every square in @squares { square is not :starter(_) }
+  claim every square in @squares { is_bare(square) }
+  // Each word is a whole word of the squares, and each letter is in exactly one of them.
+  claim every word in @words { word.is_whole_in(@squares) }
+  claim @words.flat_map(word => word.letter_places()) == letter_places(@squares)
 
 pub type SayingError = no_letters | unprintable(Char)
 
@@ -48,8 +51,13 @@ pub fn Word.text(self) -> Text { @spelling.join("") }
 
 // Returns the positions of the word's letters among the saying's squares.
 pub fn Word.places(self) -> List<Size> {
+  claim result == @letter_places()
+
   var places = List<Size>()
   for offset, piece in @spelling {
+    invariant places
+      == range_list(@start, @start + offset).filter(at => @spelling.get(at - @start) != apostrophe)
+
     if piece != apostrophe { places.push(@start + offset) }
   }
 
@@ -58,6 +66,8 @@ pub fn Word.places(self) -> List<Size> {
 
 // Spaces are split off first, or one would share its square with a joiner or an accent after it.
 fn squares_of(text: Str) -> List<Square> {
+  claim every square in result { is_bare(square) }
+
   var squares = List<Square>()
   for chunk in text.split(' ') {
     if not squares.is_empty() { squares.push(:gap) }
@@ -88,8 +98,23 @@ fn capital_of(piece: Str) -> Text {
 
 // A word is a run of letters, which goes on past an apostrophe if another letter follows.
 fn words_among(squares: [Square]) -> List<Word> {
+  proved require every square in squares { is_bare(square) }
+
+  claim every word in result { word.is_whole_in(squares) }
+  claim result.flat_map(word => word.letter_places()) == letter_places(squares)
+
   var words = List<Word>(), spelling = List<Text>()
   for at, square in squares {
+    invariant spelling.size <= at and not is_in_word(squares, at - spelling.size - 1)
+    invariant every place in at - spelling.size..at {
+      is_in_word(squares, place)
+        and spelling[place - (at - spelling.size)] == piece_of(squares[place])
+    }
+
+    invariant every word in words { word.is_whole_in(squares) }
+    invariant words.flat_map(word => word.letter_places())
+      == letters_between(squares, 0, at - spelling.size)
+
     is_before_letter = squares.get(at + 1) is some(:blank(_))
     match square {
       :blank(letter) => spelling.push(letter)
@@ -97,12 +122,14 @@ fn words_among(squares: [Square]) -> List<Word> {
         spelling.push(apostrophe)
       }
       else => if not spelling.is_empty() {
+        proof extends_letters(squares, Word { start: at - spelling.size, spelling })
         words.push(Word { start: at - spelling.size, spelling: replace(edit spelling, []) })
       }
     }
   }
 
   if not spelling.is_empty() {
+    proof extends_letters(squares, Word { start: squares.size - spelling.size, spelling })
     words.push(Word { start: squares.size - spelling.size, spelling })
   }
 
@@ -113,3 +140,71 @@ fn is_apostrophe(piece: Str) -> Bool { piece is "'" | "’" | "ʼ" }
 
 // A soft hyphen or a byte-order mark often comes along when text is pasted.
 fn is_invisible(piece: Str) -> Bool { piece.chars.all(c => unicode.is_default_ignorable(c)) }
+
+// The rest is only for claims and proofs.
+
+// No letter is filled in yet, and none could be taken for an apostrophe.
+pub spec fn is_bare(square: Square) -> Bool {
+  square is not :starter(_) and square != :blank(apostrophe)
+}
+
+pub spec fn has_letter(squares: [Square], at: Int) -> Bool {
+  0 <= at < squares.size and squares[at] is :blank(_)
+}
+
+pub spec fn letter_places(squares: [Square]) -> [Int] { letters_between(squares, 0, squares.size) }
+
+pub spec fn letters_between(squares: [Square], from: Int, to: Int) -> [Int] {
+  range_list(from, to).filter(at => has_letter(squares, at))
+}
+
+// A square is part of a word if it has a letter, or an apostrophe between two letters.
+pub spec fn is_in_word(squares: [Square], at: Int) -> Bool {
+  has_letter(squares, at)
+    or (has_letter(squares, at - 1)
+      and has_letter(squares, at + 1)
+      and squares[at] is :mark("'" | "’" | "ʼ"))
+}
+
+// How a square that's part of a word is spelled.
+pub spec fn piece_of(square: Square) -> Text {
+  match square {
+    :blank(letter) | :starter(letter) => letter
+    :mark(_) | :gap => apostrophe
+  }
+}
+
+pub spec fn Word.end(self) -> Int { @start + @spelling.size }
+
+pub spec fn Word.letter_places(self) -> [Int] {
+  range_list(@start, @end()).filter(at => @spelling.get(at - @start) != apostrophe)
+}
+
+pub spec fn Word.is_part_of(self, squares: [Square]) -> Bool {
+  @end() <= squares.size and every at in @start..@end() {
+    is_in_word(squares, at) and @spelling[at - @start] == piece_of(squares[at])
+  }
+}
+
+pub spec fn Word.is_whole_in(self, squares: [Square]) -> Bool {
+  not @spelling.is_empty()
+    and @is_part_of(squares)
+    and not is_in_word(squares, @start - 1)
+    and not is_in_word(squares, @end())
+}
+
+// A word's letters come next after those before it.
+pub proof fn extends_letters(squares: [Square], word: Word) {
+  require word.is_part_of(squares), every square in squares { is_bare(square) }
+
+  claim word.letter_places() == letters_between(squares, word.start, word.end())
+  claim letters_between(squares, 0, word.start) + word.letter_places()
+    == letters_between(squares, 0, word.end())
+
+  range_list_join(0, word.start, word.end())
+  filter_same(
+    range_list(word.start, word.end()),
+    at => word.spelling.get(at - word.start) != apostrophe,
+    at => has_letter(squares, at),
+  )
+}
