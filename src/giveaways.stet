@@ -1,5 +1,5 @@
 // What a puzzle hands to the reader for nothing.
-import ./puzzle { Puzzle }
+import ./puzzle { Puzzle, pool_has_missing }
 import ./saying { Word }
 
 // Shorter words line up in the pools by chance all the time, so they don't catch the eye.
@@ -9,6 +9,9 @@ const min_eye_catching_letters = 3
 pub fn is_free(puzzle: Puzzle, place: Size) -> Bool {
   require place < puzzle.squares.size
 
+  claim result == leaves_no_choice(puzzle, place)
+
+  proof pool_has_missing(puzzle, place % puzzle.width)
   match puzzle.squares[place] {
     :starter(_) => true
     :blank(letter) => puzzle.pools[place % puzzle.width].all(pooled => pooled == letter)
@@ -17,6 +20,8 @@ pub fn is_free(puzzle: Puzzle, place: Size) -> Bool {
 }
 
 pub fn free_letter_count(puzzle: Puzzle) -> Size {
+  claim result == letters_exposed(puzzle)
+
   var count = 0
   for place in 0..puzzle.squares.size {
     if is_free(puzzle, place) { count += 1 }
@@ -30,12 +35,18 @@ pub fn given_away_count(puzzle: Puzzle, words: [Word]) -> Size {
 }
 
 pub fn is_given_away(puzzle: Puzzle, word: Word) -> Bool {
+  claim if word.spelling.first() != saying.apostrophe { result == is_exposed(puzzle, word) }
+
   places = word.places()
   places.all(place => is_free(puzzle, place)) or is_spelled_out(puzzle, word, places)
 }
 
 // Sorting the pools can happen to leave a word's letters side by side above its squares.
 fn is_spelled_out(puzzle: Puzzle, word: Word, places: [Size]) -> Bool {
+  proved require places == word.letter_places()
+
+  claim if word.spelling.first() != saying.apostrophe { result == can_be_read_across(puzzle, word) }
+
   runs_on = word.start % puzzle.width + word.spelling.size > puzzle.width
   if runs_on or places.size < min_eye_catching_letters { return false }
 
@@ -48,4 +59,47 @@ fn is_spelled_out(puzzle: Puzzle, word: Word, places: [Size]) -> Bool {
   }
 
   false
+}
+
+// The rest is only for claims. It says what's given away as a reader would see it.
+
+// The letter is filled in, or every empty square of its column takes that same letter.
+pub spec fn leaves_no_choice(puzzle: Puzzle, place: Int) -> Bool {
+  match puzzle.squares.get(place) {
+    some(:starter(_)) => true
+    some(:blank(letter)) => every at, square in puzzle.squares {
+      if at % puzzle.width == place % puzzle.width and square is :blank(other) { other == letter }
+    }
+    else => false
+  }
+}
+
+// The word has three letters or more, is all in one row, and is level in the pools above it.
+pub spec fn can_be_read_across(puzzle: Puzzle, word: Word) -> Bool {
+  word.letter_places().size >= 3
+    and word.start / puzzle.width == (word.end() - 1) / puzzle.width
+    and any level: Size { is_level(puzzle, word, level) }
+}
+
+// Pools rest on the grid, so a level is counted from the end of each.
+pub spec fn is_level(puzzle: Puzzle, word: Word, level: Int) -> Bool {
+  every place in word.letter_places() {
+    pool = puzzle.pools[place % puzzle.width]
+    0 <= level < pool.size and word.spelling.get(place - word.start) == pool[pool.size - 1 - level]
+  }
+}
+
+pub spec fn is_exposed(puzzle: Puzzle, word: Word) -> Bool {
+  word.letter_places().all(place => leaves_no_choice(puzzle, place))
+    or can_be_read_across(puzzle, word)
+}
+
+pub spec fn letters_exposed(puzzle: Puzzle) -> Int {
+  range_list(0, puzzle.squares.size).count(place => leaves_no_choice(puzzle, place))
+}
+
+// How many words a puzzle gives away, and then how many letters.
+pub spec fn exposure(puzzle: Puzzle, words: [Word]) -> (Int, Int) {
+  opaque
+  (words.count(word => is_exposed(puzzle, word)), letters_exposed(puzzle))
 }

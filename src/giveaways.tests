@@ -1,4 +1,7 @@
-import ./helpers { ManyPieces, PageWidth, alphabet, puzzle_of, shown_from, started, typed_from }
+import ./helpers {
+  ManyPieces, PageWidth, alphabet, pools_from, puzzle_of, shown_from, started, starters_from,
+  typed_from,
+}
 import ./puzzle { Width }
 import ./saying { Saying }
 
@@ -51,4 +54,35 @@ test "a letter is free if its column has no other" (pieces: ManyPieces, width: P
 
     expect is_free(puzzle, at) == (alphabet.has(letter) and not has_choice)
   }
+}
+
+test "the words given away are those with no choice, and those in a line of the pools" (
+  pieces: ManyPieces,
+  width: PageWidth,
+  given: u32,
+) {
+  grid = shown_from(pieces)
+  starters = starters_from(grid, each(0, given))
+  pools = pools_from(grid, width, starters)
+
+  // The lines of the pools as they're printed, from the bottom up.
+  lines = List.filled_by(grid.size, level => {
+    pools.map(pool => pool.get(pool.size - 1 - level) else " ")
+  })
+
+  var expected = List<Text>()
+  for word in Saying.parse(typed_from(pieces)).words {
+    places = word.places()
+    has_no_choice = places.all(at => {
+      starters.has(at) or pools[at % width].all(letter => letter == grid[at])
+    })
+
+    is_in_one_row = places.all(at => at / width == places[0] / width)
+    is_in_a_line = lines.any(line => places.all(at => line[at % width] == grid[at]))
+    if has_no_choice or (places.size >= 3 and is_in_one_row and is_in_a_line) {
+      expected.push(word.text())
+    }
+  }
+
+  expect given_away(typed_from(pieces), width, starters) == expected
 }

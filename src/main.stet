@@ -3,6 +3,7 @@ import cli
 import cores
 import io
 import system
+import ./giveaways
 import ./lexicon { Lexicon }
 import ./picture
 import ./puzzle { Width }
@@ -71,6 +72,19 @@ fn run(options: Options) {
     any read_saying(_) returned said { drawn.solves_to(said) and answer == said.text }
   }
 
+  // No width that was to be compared makes a puzzle that gives away fewer words, or as few words
+  // and fewer letters.
+  claim before picture.draw(drawn, _, _) {
+    any read_lexicon(said, _) returned known {
+      any widths.to_compare(_, _, _) returned compared {
+        compared.has(drawn.width) and every width in compared {
+          other = widths.try_width(said, known, width).puzzle
+          giveaways.exposure(drawn, said.words) <= giveaways.exposure(other, said.words)
+        }
+      }
+    }
+  }
+
   if options.out is some(out) { protect_word_list(options.words.path(), out.path()) }
   quote = read_saying(options.saying)
   lexicon = read_lexicon(quote, options.words.path())
@@ -88,6 +102,20 @@ fn run(options: Options) {
 
   trials = cores.map(choices, width => widths.try_width(quote, lexicon, width))
   best = widths.best(trials)
+  prove every index, width in choices {
+    identical(trials[index], widths.try_width(quote, lexicon, width))
+  }
+
+  prove every trial in trials {
+    giveaways.exposure(trial.puzzle, quote.words) == (trial.given_away.size, trial.free_letters)
+  }
+
+  prove choices.has(trials[best].puzzle.width)
+  prove every width in choices {
+    giveaways.exposure(trials[best].puzzle, quote.words)
+      <= giveaways.exposure(widths.try_width(quote, lexicon, width).puzzle, quote.words)
+  }
+
   svg = picture.draw(trials[best].puzzle, options.title, quote.text)
   io.save_or_print(options.out?.path(), add => add(svg)) catch e {
     fail Failure.write_failed("the puzzle couldn't be written: {e}")

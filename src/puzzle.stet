@@ -107,3 +107,16 @@ fn pool_of(squares: [Square], width: Width, column: Size) -> List<Text> {
   pool.sort_by(letter => (unicode.nfd(letter), letter[..]))
   pool
 }
+
+// A letter is in a pool just when an empty square of that column takes it.
+pub proof fn pool_has_missing(puzzle: Puzzle, column: Int) {
+  require 0 <= column < puzzle.width
+
+  claim every letter in puzzle.pools[column] {
+    any at, square in puzzle.squares { at % puzzle.width == column and square == :blank(letter) }
+  }
+
+  claim every at, square in puzzle.squares {
+    if at % puzzle.width == column and square is :blank(letter) { puzzle.pools[column].has(letter) }
+  }
+}

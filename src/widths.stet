@@ -47,15 +47,26 @@ pub fn try_width(quote: Saying, lexicon: Lexicon, width: Width) -> Trial {
   // Filling in starters doesn't change the saying.
   claim result.puzzle.solves_to(quote) and result.puzzle.width == width
 
+  // What the trial reports is true of its own puzzle.
+  claim result.given_away
+    == quote.words
+      .filter(word => giveaways.is_exposed(result.puzzle, word))
+      .map(word => word.text())
+  claim (result.given_away.size, result.free_letters)
+    == giveaways.exposure(result.puzzle, quote.words)
+  claim result.starters == result.puzzle.squares.count(square => square is :starter(_))
+
   solver = Solver(quote, lexicon, width)
   var puzzle = Puzzle(quote.squares, width)
   places = starters.choose(puzzle, quote.words, solver, limits)
-  for place in places {
+  for done, place in places.keys() {
     invariant puzzle.solves_to(quote) and puzzle.width == width
+    invariant puzzle.squares.count(square => square is :starter(_)) == done
 
     puzzle = puzzle.with_starter(place)
   }
 
+  prove every word in quote.words { word.spelling.first() != saying.apostrophe }
   given_away = quote.words.filter(word => giveaways.is_given_away(puzzle, word))
   Trial {
     rivals: solver.rivals(Set(), limits),
