@@ -1,5 +1,7 @@
 // Searches for competing readings: other ways to drop the pools' letters so that every word of the
 // grid is a listed one.
+part proofs/readings
+
 import ./lexicon { Lexicon }
 import ./puzzle { Width }
 import ./saying { Saying }
@@ -9,6 +11,8 @@ type Tile = Size
 
 // One word's squares, and the ways to fill them. The first fill is the saying's own word.
 type Slot { places: List<Size>, fills: List<List<Tile>> }
+  claim not @fills.is_empty()
+  claim every fill in @fills { fill.size == @places.size }
 
 // What a slot may still hold: some of its fills, and the tiles that those put in each square.
 type Choice { fills: List<Size>, tiles: List<List<Tile>> }
@@ -53,12 +57,24 @@ pub fn Solver.new(quote: Saying, lexicon: Lexicon, width: Width) -> Solver {
 // Counts the readings other than the saying that agree with the starters, which are given by their
 // positions among the squares.
 pub fn Solver.rivals(self, starters: Set<Size>, limits: Limits) -> Rivals {
+  // A search that ends with no rival has missed none.
+  claim if result.is_ruled_out() {
+    every reading: Reading {
+      if @is_reading(reading, starters) { @is_saying(reading) }
+    }
+  }
+
   var search = Search {
     limits,
     rivals: Rivals { count: 0, is_complete: true, disputes: List.filled(@square_count, 0) },
   }
 
-  @explore(@slots.map(slot => slot.choice_given(starters)), edit search)
+  choices = @slots.map(slot => slot.choice_given(starters))
+  prove every reading: Reading {
+    if @is_reading(reading, starters) { @allows(choices, reading) }
+  }
+
+  @explore(choices, edit search)
   search.rivals
 }
 
@@ -78,12 +94,24 @@ pub fn Solver.doubts(self, starters: Set<Size>) -> List<Size> {
 pub fn Rivals.is_ruled_out(self) -> Bool { @count == 0 and @is_complete }
 
 fn tiles_of(letters: [Size], places: [Size], width: Width) -> List<Tile> {
+  require letters.size == places.size
+
   List.filled_by(letters.size, index => letters[index] * width + places[index] % width)
 }
 
 fn Slot.choice_given(self, starters: Set<Size>) -> Frozen<Choice> {
+  claim every fill in 0..@fills.size {
+    if @agrees(@fills[fill], starters) {
+      result.fills.has(fill) and covers(result.tiles, @fills[fill])
+    }
+  }
+
   var fills: List<Size> = List.filled_by(@fills.size, fill => fill)
   for offset, place in @places {
+    invariant every fill in 0..@fills.size {
+      if @agrees(@fills[fill], starters) { fills.has(fill) }
+    }
+
     if starters.has(place) {
       fills.retain(fill => @fills[fill][offset] == @fills[0][offset])
     }
@@ -94,9 +122,26 @@ fn Slot.choice_given(self, starters: Set<Size>) -> Frozen<Choice> {
 
 // Choices are frozen so that a branch of the search shares those that it doesn't change.
 fn Slot.choice_of(self, take fills: List<Size>) -> Frozen<Choice> {
+  claim result.fills == old fills
+  claim every fill in result.fills { fill < @fills.size and covers(result.tiles, @fills[fill]) }
+
   var tiles = List.filled(@places.size, List<Tile>())
-  for fill in fills {
-    for offset, tile in @fills[fill] { _ = tiles[offset].push_unique(tile) }
+  for done, fill in fills {
+    invariant tiles.size == @places.size
+    invariant every earlier in fills[..done] {
+      earlier < @fills.size and covers(tiles, @fills[earlier])
+    }
+
+    for offset, tile in @fills[fill] {
+      invariant tiles.size == @places.size
+      invariant every earlier in fills[..done] {
+        earlier < @fills.size and covers(tiles, @fills[earlier])
+      }
+
+      invariant every at in 0..offset { has_tile(tiles[at], @fills[fill][at]) }
+
+      _ = tiles[offset].push_unique(tile)
+    }
   }
 
   Frozen.of(Choice { fills, tiles })
@@ -104,9 +149,29 @@ fn Slot.choice_of(self, take fills: List<Size>) -> Frozen<Choice> {
 
 // Tries the saying's own words first, because most competing readings keep nearly all of them.
 fn Solver.explore(self, take choices: List<Frozen<Choice>>, edit search: Search) {
+  claim if search.rivals.is_ruled_out() { (old search.rivals).is_ruled_out() }
+  claim if search.rivals.is_ruled_out() {
+    every reading: Reading {
+      if @uses_stock(reading) and @allows(old choices, reading) { @is_saying(reading) }
+    }
+  }
+
   if not @narrow(edit choices, edit search.steps) { return }
   index = tightest_open(choices) else return @record(choices, edit search.rivals)
-  for fill in choices[index].fills {
+  for done, fill in choices[index].fills {
+    invariant if search.rivals.is_ruled_out() { (old search.rivals).is_ruled_out() }
+    invariant if search.rivals.is_ruled_out() {
+      every reading: Reading {
+        every tried in choices[index].fills[..done] {
+          if @uses_stock(reading)
+              and @allows(choices, reading)
+              and @slots[index].is_fill(tried, reading.fills[index]) {
+            @is_saying(reading)
+          }
+        }
+      }
+    }
+
     if search.rivals.count >= search.limits.readings or search.steps >= search.limits.steps {
       search.rivals.is_complete = false
       return
@@ -114,18 +179,33 @@ fn Solver.explore(self, take choices: List<Frozen<Choice>>, edit search: Search)
 
     var branch = copy choices
     branch[index] = @slots[index].choice_of([fill])
+    prove every reading: Reading {
+      if @allows(choices, reading) and @slots[index].is_fill(fill, reading.fills[index]) {
+        @allows(branch, reading)
+      }
+    }
+
     @explore(branch, edit search)
   }
 }
 
 // Returns the slot with the fewest fills, of those that have more than one.
 fn tightest_open(choices: [Frozen<Choice>]) -> Size? {
+  claim if result is some(index) { index < choices.size }
+  claim if result is none and choices.all(choice => not choice.fills.is_empty()) {
+    choices.all(choice => choice.fills.size == 1)
+  }
+
   index = try choices.find_min_by(choice => (choice.fills.size == 1, choice.fills.size))
   if choices[index].fills.size > 1 { index } else { none }
 }
 
 // Each slot has one fill left, so the choices are a whole reading.
 fn Solver.record(self, choices: [Frozen<Choice>], edit rivals: Rivals) {
+  claim if rivals.is_ruled_out() {
+    (old rivals).is_ruled_out() and every choice in choices { choice.fills.first() == 0 }
+  }
+
   if choices.all(choice => choice.fills[0] == 0) { return }
   rivals.count += 1
   for index, slot in @slots {
@@ -139,18 +219,53 @@ fn Solver.record(self, choices: [Frozen<Choice>], edit rivals: Rivals) {
 // else, and one that has just enough squares left has to go in them all. Returns false if there's
 // no reading.
 fn Solver.narrow(self, edit choices: List<Frozen<Choice>>, edit steps: Size) -> Bool {
+  claim every reading: Reading {
+    if @uses_stock(reading) and @allows(old choices, reading) {
+      result and @allows(choices, reading)
+    }
+  }
+
   loop {
+    invariant every reading: Reading {
+      if @uses_stock(reading) and @allows(old choices, reading) { @allows(choices, reading) }
+    }
+
     demand = @demand(choices, edit steps)
+    spec counted = choices
+    prove every reading: Reading {
+      if @uses_stock(reading) and @allows(old choices, reading) { @suits(demand, counted, reading) }
+    } by {
+      demand_suits(self, counted, demand, reading)
+    }
+
     for tile, stock in @stock {
       if not (demand.certain[tile] <= stock <= demand.possible[tile]) { return false }
     }
 
     var has_changed = false
     for index, slot in @slots {
+      invariant choices.size == counted.size
+      invariant every later in index..choices.size { choices[later] == counted[later] }
+      invariant every reading: Reading {
+        if @uses_stock(reading) and @allows(old choices, reading) { @allows(choices, reading) }
+      }
+
+      spec before = choices
       for offset in 0..slot.places.size {
+        invariant choices == before
+
         allowed = @narrowed_tiles(choices[index].tiles[offset], demand) else continue
         steps += choices[index].fills.size * slot.places.size
         fills = choices[index].fills.filter(fill => allowed.has(slot.fills[fill][offset]))
+        prove every reading: Reading {
+          if @uses_stock(reading) and @allows(old choices, reading) {
+            any kept in fills { slot.is_fill(kept, reading.fills[index]) }
+          }
+        } by {
+          prove @can_take(choices[index].tiles[offset], reading.fills[index][offset], demand)
+          prove has_tile(allowed, reading.fills[index][offset])
+        }
+
         if fills.is_empty() { return false }
         choices[index] = slot.choice_of(fills)
         has_changed = true
@@ -166,6 +281,8 @@ fn Solver.narrow(self, edit choices: List<Frozen<Choice>>, edit steps: Size) -> 
 type Demand { certain: List<Size>, possible: List<Size> }
 
 fn Solver.demand(self, choices: [Frozen<Choice>], edit steps: Size) -> Demand {
+  claim @is_demand(result, choices)
+
   var demand = Demand {
     certain: List.filled(@stock.size, 0),
     possible: List.filled(@stock.size, 0),
@@ -184,6 +301,12 @@ fn Solver.demand(self, choices: [Frozen<Choice>], edit steps: Size) -> Demand {
 
 // Given the tiles that a square could take, returns those that it still can, or none if that's all.
 fn Solver.narrowed_tiles(self, tiles: [Tile], demand: Demand) -> List<Tile>? {
+  claim if result is some(allowed) {
+    every tile in tiles {
+      if @can_take(tiles, tile, demand) { allowed.has(tile) }
+    }
+  }
+
   if tiles.size == 1 { return none }
   for tile in tiles {
     if demand.possible[tile] == @stock[tile] { return [tile] }
@@ -191,4 +314,42 @@ fn Solver.narrowed_tiles(self, tiles: [Tile], demand: Demand) -> List<Tile>? {
 
   if tiles.all(tile => demand.certain[tile] < @stock[tile]) { return none }
   tiles.filter(tile => demand.certain[tile] < @stock[tile])
+}
+
+// The rest is only for claims.
+
+// The tiles in each word's squares.
+pub spec data Reading { fills: List<List<Int>> }
+
+// Each slot has one of its fills, which agrees with the starters, and no tile is short or left
+// over.
+pub spec fn Solver.is_reading(self, reading: Reading, starters: Set<Size>) -> Bool {
+  reading.fills.size == @slots.size and @uses_stock(reading) and every index, slot in @slots {
+    slot.offers(reading.fills[index]) and slot.agrees(reading.fills[index], starters)
+  }
+}
+
+pub spec fn Solver.is_saying(self, reading: Reading) -> Bool {
+  reading.fills.size == @slots.size
+    and every index, slot in @slots { slot.is_fill(0, reading.fills[index]) }
+}
+
+spec fn Solver.uses_stock(self, reading: Reading) -> Bool {
+  every tile, stock in @stock { times_used(reading.fills, tile) == stock }
+}
+
+spec fn times_used(fills: [List<Int>], tile: Int) -> Int { fills.sum(fill => fill.count_of(tile)) }
+
+spec fn Slot.is_fill(self, number: Int, fill: [Int]) -> Bool {
+  0 <= number < @fills.size and @fills[number] == fill
+}
+
+spec fn Slot.offers(self, fill: [Int]) -> Bool {
+  any number in 0..@fills.size { @is_fill(number, fill) }
+}
+
+spec fn Slot.agrees(self, fill: [Int], starters: Set<Size>) -> Bool {
+  fill.size == @places.size and every offset, place in @places {
+    if starters.has(place) { fill[offset] == @fills[0][offset] }
+  }
 }
