@@ -7,6 +7,7 @@ import ./giveaways
 import ./lexicon { Lexicon }
 import ./picture
 import ./puzzle { Width }
+import ./readings
 import ./saying { Saying }
 import ./summary
 import ./widths
@@ -70,6 +71,11 @@ fn run(options: Options) {
   // The grid that's drawn and the answer below it are both the saying that was read.
   claim before picture.draw(drawn, _, answer) {
     any read_saying(_) returned said { drawn.solves_to(said) and answer == said.text }
+  }
+
+  // The word list allows no other way to fill that grid.
+  claim before picture.draw(drawn, _, _) {
+    any read_lexicon(said, _) returned known { readings.has_one_solution(drawn, said, known) }
   }
 
   // No width that was to be compared makes a puzzle that gives away fewer words, or as few words

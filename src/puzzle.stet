@@ -38,7 +38,7 @@ pub proof fn rows_are_hidden(a: Puzzle, b: Puzzle, column: Size) {
   permutation_sorted(a.pools[column], b.pools[column], (x, y) => comes_before(x, y))
 }
 
-spec fn times_missing(squares: [Square], width: Width, column: Int, letter: Text) -> Int {
+pub spec fn times_missing(squares: [Square], width: Width, column: Int, letter: Text) -> Int {
   range_list(0, squares.size).count(at => at % width == column and squares[at] == :blank(letter))
 }
 
@@ -47,6 +47,24 @@ pub spec fn Puzzle.solves_to(self, quote: Saying) -> Bool {
   @squares.size == quote.squares.size and every at, square in @squares {
     quote.squares[at] == if square is :starter(letter) { :blank(letter) } else { square }
   }
+}
+
+// True if `grid` is the puzzle with all of each pool's letters dropped into its column's empty
+// squares, in any order.
+pub spec fn Puzzle.is_filled_as(self, grid: [Square]) -> Bool {
+  grid.size == @squares.size
+    and (every at, square in @squares {
+      if square is :blank(_) { grid[at] is :blank(_) } else { grid[at] == square }
+    })
+    and every column in 0..@width {
+      every letter: Text {
+        times_missing(grid, @width, column, letter) == @pools[column].count_of(letter)
+      }
+    }
+}
+
+pub spec fn Puzzle.shows(self, starters: Set<Size>) -> Bool {
+  every place in starters { @squares.get(place) is some(:starter(_)) }
 }
 
 pub fn Puzzle.new(take squares: List<Square>, width: Width) -> Puzzle {

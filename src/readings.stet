@@ -1,10 +1,10 @@
 // Searches for competing readings: other ways to drop the pools' letters so that every word of the
 // grid is a listed one.
-part proofs/readings
+part proofs/readings, proofs/solutions
 
-import ./lexicon { Lexicon }
-import ./puzzle { Width }
-import ./saying { Saying }
+import ./lexicon { Lexicon, letter_offsets, places_are_offsets }
+import ./puzzle { Puzzle, Width, times_missing }
+import ./saying { Saying, Square, Word }
 
 // A number for one letter in one column.
 type Tile = Size
@@ -34,18 +34,52 @@ pub data Rivals {
 type Search { limits: Limits, steps: Size = 0, rivals: Rivals }
 
 pub fn Solver.new(quote: Saying, lexicon: Lexicon, width: Width) -> Solver {
+  claim result.is_for(quote, lexicon, width)
+
+  spec owns = fills_of(lexicon, width, quote.squares, quote.words)
   var stock: List<Size> = List.filled(width * lexicon.alphabet_size(), 0), slots = List<Slot>()
-  for word in quote.words {
+  for index, word in quote.words {
+    invariant slots.size == index
+    invariant every tile, count in stock { count == times_used(owns[..index], tile) }
+    invariant every at, slot in slots {
+      lexicon.can_spell(quote.words[at].spelling)
+        and slot.is_fill(0, owns[at])
+        and slot.places == quote.words[at].letter_places()
+    }
+
     places = word.places()
     letters = lexicon.letters_of(word) else panic("the lexicon is for another saying")
     own = tiles_of(letters, places, width)
-    for tile in own { stock[tile] += 1 }
+    prove own == owns[index] by { own_fill(quote, lexicon, width, word) }
+    for done, tile in own {
+      invariant every other, count in stock {
+        count == times_used(owns[..index], other) + owns[index][..done].count_of(other)
+      }
+
+      stock[tile] += 1
+    }
+
     slots.push(Slot { places, fills: [own] })
   }
 
   for index, word in quote.words {
+    invariant slots.size == quote.words.size
+    invariant every at, other in slots {
+      other.is_fill(0, owns[at]) and other.places == quote.words[at].letter_places()
+    }
+
+    invariant every at in 0..index { slots[at].stands_for(quote.words[at], lexicon, width, owns) }
+
     edit slot = slots[index]
-    for letters in lexicon.shaped_like(word) {
+    shaped = lexicon.shaped_like(word)
+    for letters in shaped {
+      invariant slot.is_fill(0, owns[index]) and slot.places == word.letter_places()
+      invariant every tried in shaped {
+        if not _rest.has(tried) and is_stocked(placed(tried, slot.places, width), owns) {
+          slot.offers(placed(tried, slot.places, width))
+        }
+      }
+
       fill = tiles_of(letters, slot.places, width)
       if fill.all(tile => stock[tile] > 0) and fill != slot.fills[0] { slot.fills.push(fill) }
     }
@@ -58,11 +92,7 @@ pub fn Solver.new(quote: Saying, lexicon: Lexicon, width: Width) -> Solver {
 // positions among the squares.
 pub fn Solver.rivals(self, starters: Set<Size>, limits: Limits) -> Rivals {
   // A search that ends with no rival has missed none.
-  claim if result.is_ruled_out() {
-    every reading: Reading {
-      if @is_reading(reading, starters) { @is_saying(reading) }
-    }
-  }
+  claim if result.is_ruled_out() { @has_one_reading(starters) }
 
   var search = Search {
     limits,
@@ -95,6 +125,8 @@ pub fn Rivals.is_ruled_out(self) -> Bool { @count == 0 and @is_complete }
 
 fn tiles_of(letters: [Size], places: [Size], width: Width) -> List<Tile> {
   require letters.size == places.size
+
+  claim result == placed(letters, places, width)
 
   List.filled_by(letters.size, index => letters[index] * width + places[index] % width)
 }
@@ -317,6 +349,41 @@ fn Solver.narrowed_tiles(self, tiles: [Tile], demand: Demand) -> List<Tile>? {
 }
 
 // The rest is only for claims.
+
+// True if the grid is filled from the pools, and the lexicon covers each word that it spells. Every
+// grid of listed words is such a one.
+pub spec fn is_solution(grid: [Square], puzzle: Puzzle, quote: Saying, lexicon: Lexicon) -> Bool {
+  puzzle.is_filled_as(grid) and every word in quote.words { lexicon.covers(spelled_in(grid, word)) }
+}
+
+pub spec fn has_one_solution(puzzle: Puzzle, quote: Saying, lexicon: Lexicon) -> Bool {
+  opaque
+  every grid: List<Square> {
+    if is_solution(grid, puzzle, quote, lexicon) { grid == puzzle.squares }
+  }
+}
+
+spec fn spelled_in(grid: [Square], word: Word) -> [Text] {
+  range_list(word.start, word.end()).map(at => piece_at(grid, at))
+}
+
+// True if the solver has the saying's tiles, and a slot for each of its words.
+pub spec fn Solver.is_for(self, quote: Saying, lexicon: Lexicon, width: Width) -> Bool {
+  own = fills_of(lexicon, width, quote.squares, quote.words)
+  @slots.size == quote.words.size
+    and @uses_stock(Reading { fills: own })
+    and every index, word in quote.words {
+      lexicon.can_spell(word.spelling)
+        and @slots[index].is_fill(0, own[index])
+        and @slots[index].stands_for(word, lexicon, width, own)
+    }
+}
+
+pub spec fn Solver.has_one_reading(self, starters: Set<Size>) -> Bool {
+  every reading: Reading {
+    if @is_reading(reading, starters) { @is_saying(reading) }
+  }
+}
 
 // The tiles in each word's squares.
 pub spec data Reading { fills: List<List<Int>> }

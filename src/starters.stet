@@ -12,6 +12,7 @@ pub fn choose(bare: Puzzle, words: [Word], solver: Solver, limits: Limits) -> Se
 
   // A search that ran to its end found no other reading.
   claim solver.rivals(result, limits).is_ruled_out()
+  claim solver.has_one_reading(result)
 
   var puzzle = copy bare, chosen = Set<Size>()
   loop {

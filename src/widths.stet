@@ -47,6 +47,9 @@ pub fn try_width(quote: Saying, lexicon: Lexicon, width: Width) -> Trial {
   // Filling in starters doesn't change the saying.
   claim result.puzzle.solves_to(quote) and result.puzzle.width == width
 
+  // A reader who fills the grid with listed words can only arrive at the saying.
+  claim readings.has_one_solution(result.puzzle, quote, lexicon)
+
   // What the trial reports is true of its own puzzle.
   claim result.given_away
     == quote.words
@@ -62,10 +65,14 @@ pub fn try_width(quote: Saying, lexicon: Lexicon, width: Width) -> Trial {
   for done, place in places.keys() {
     invariant puzzle.solves_to(quote) and puzzle.width == width
     invariant puzzle.squares.count(square => square is :starter(_)) == done
+    invariant every earlier in places.keys()[..done] {
+      puzzle.squares.get(earlier) is some(:starter(_))
+    }
 
     puzzle = puzzle.with_starter(place)
   }
 
+  proof readings.one_reading_is_one_solution(solver, quote, lexicon, puzzle, places)
   prove every word in quote.words { word.spelling.first() != saying.apostrophe }
   given_away = quote.words.filter(word => giveaways.is_given_away(puzzle, word))
   Trial {
