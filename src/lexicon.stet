@@ -144,7 +144,7 @@ pub spec fn Lexicon.covers(self, spelling: [Text]) -> Bool {
 }
 
 pub spec fn Lexicon.covers_list(self, word_list: Str) -> Bool {
-  every entry in word_list.word_list() { @covers_entry(entry) }
+  every entry in word_list.words() { @covers_entry(entry) }
 }
 
 spec fn Lexicon.covers_entry(self, entry: Str) -> Bool {

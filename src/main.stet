@@ -56,6 +56,10 @@ fn read_input() -> Text {
 }
 
 fn read_lexicon(quote: Saying, path: Path) -> Lexicon {
+  claim if succeeds {
+    any io.read_text(from, _) returned listed { from == path and result.covers_list(listed) }
+  }
+
   word_list = io.read_text(path) catch e { fail Failure.bad_input("{e}") }
   Lexicon(quote, word_list) catch _ { fail Failure.bad_input("the word list has no words") }
 }
@@ -73,9 +77,17 @@ fn run(options: Options) {
     any read_saying(_) returned said { drawn.solves_to(said) and answer == said.text }
   }
 
-  // The word list allows no other way to fill that grid.
+  claim before read_lexicon(given, _) {
+    any read_saying(_) returned said { given == said }
+  }
+
+  // The word list allows the saying, and no other way to fill that grid.
   claim before picture.draw(drawn, _, _) {
-    any read_lexicon(said, _) returned known { readings.has_one_solution(drawn, said, known) }
+    any read_lexicon(said, from) returned known {
+      from == options.words.path()
+        and readings.is_solution(drawn.squares, drawn, said, known)
+        and readings.has_one_solution(drawn, said, known)
+    }
   }
 
   // No width that was to be compared makes a puzzle that gives away fewer words, or as few words
@@ -116,6 +128,7 @@ fn run(options: Options) {
     giveaways.exposure(trial.puzzle, quote.words) == (trial.given_away.size, trial.free_letters)
   }
 
+  proof readings.saying_is_a_solution(quote, lexicon, trials[best].puzzle)
   prove choices.has(trials[best].puzzle.width)
   prove every width in choices {
     giveaways.exposure(trials[best].puzzle, quote.words)

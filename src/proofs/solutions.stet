@@ -379,3 +379,12 @@ pub proof fn one_reading_is_one_solution(
     same_tiles_same_grid(quote, lexicon, puzzle, grid)
   }
 }
+
+// The puzzle can be solved, so `has_one_solution` isn't true for want of any.
+pub proof fn saying_is_a_solution(quote: Saying, lexicon: Lexicon, puzzle: Puzzle) {
+  require puzzle.solves_to(quote), every word in quote.words { lexicon.covers(word.spelling) }
+
+  claim is_solution(puzzle.squares, puzzle, quote, lexicon)
+
+  prove every word in quote.words { spelled_in(puzzle.squares, word) == word.spelling }
+}
