@@ -1,3 +1,4 @@
+import unicode
 import ./helpers { ManyPieces, plain_words, shown_from, typed_from }
 
 fn spellings(typed: Str) -> List<Text> { Saying.parse(typed).words.map(word => word.text()) }
@@ -54,4 +55,37 @@ test "every letter of any text is in exactly one word" (typed: Text) {
 
 test "the words are those that a reader sees in the solved grid" (pieces: ManyPieces) {
   expect spellings(typed_from(pieces)) == plain_words(shown_from(pieces))
+}
+
+// Characters that join, hide or change case in odd ways, which random text seldom puts side by
+// side.
+const odd_chars: List<Char> =
+  "aeÉß İ'’ʼ.-7<\n\u{a0}\u{301}\u{323}\u{ad}\u{200d}\u{fe0f}👍🏻".char_list()
+
+// Returns the characters that a reader sees, with any accents split off and put in one order.
+fn seen_in(text: Str) -> List<Char> {
+  shown = text.char_list().filter(c => not unicode.is_default_ignorable(c))
+  unicode.nfd(shown.map(c => "{c}").join("")).char_list()
+}
+
+test "the answer and the grid keep all that can be seen of any text" (picks: List<u8>, more: Text) {
+  typed = "a" + picks.map(pick => "{odd_chars[pick % odd_chars.size]}").join("") + each("", more)
+  saying = Saying.parse(typed) catch :unprintable(_) { return }
+
+  chunks = seen_in(typed).split_where(c => c.is_space()).filter(chunk => not chunk.is_empty())
+  expect seen_in(saying.text) == chunks.join([' '])
+
+  var solved = ""
+  for square in saying.squares {
+    match square {
+      :blank(text) | :starter(text) | :mark(text) => {
+        expect not seen_in(text).is_empty() and not text.chars.any(c => c.is_space())
+        solved.add(text)
+      }
+      :gap => solved.add(" ")
+    }
+  }
+
+  expect seen_in(solved).map(c => unicode.upper_char(c))
+    == seen_in(saying.text).map(c => unicode.upper_char(c))
 }
