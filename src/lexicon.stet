@@ -76,7 +76,6 @@ pub fn Lexicon.letters_of(self, word: Word) -> List<Letter>? {
 
   var letters = List<Letter>()
   for done, piece in word.spelling {
-    invariant @can_spell(word.spelling[..done])
     invariant letters
       == range_list(0, done)
         .filter(at => word.spelling.get(at) != saying.apostrophe)

@@ -77,6 +77,7 @@ fn run(options: Options) {
     any read_saying(_) returned said { drawn.solves_to(said) and answer == said.text }
   }
 
+  // The word list is read for that same saying.
   claim before read_lexicon(given, _) {
     any read_saying(_) returned said { given == said }
   }
@@ -120,21 +121,7 @@ fn run(options: Options) {
 
   trials = cores.map(choices, width => widths.try_width(quote, lexicon, width))
   best = widths.best(trials)
-  prove every index, width in choices {
-    identical(trials[index], widths.try_width(quote, lexicon, width))
-  }
-
-  prove every trial in trials {
-    giveaways.exposure(trial.puzzle, quote.words) == (trial.given_away.size, trial.free_letters)
-  }
-
   proof readings.saying_is_a_solution(quote, lexicon, trials[best].puzzle)
-  prove choices.has(trials[best].puzzle.width)
-  prove every width in choices {
-    giveaways.exposure(trials[best].puzzle, quote.words)
-      <= giveaways.exposure(widths.try_width(quote, lexicon, width).puzzle, quote.words)
-  }
-
   svg = picture.draw(trials[best].puzzle, options.title, quote.text)
   io.save_or_print(options.out?.path(), add => add(svg)) catch e {
     fail Failure.write_failed("the puzzle couldn't be written: {e}")

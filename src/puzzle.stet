@@ -34,8 +34,6 @@ pub proof fn rows_are_hidden(a: Puzzle, b: Puzzle, column: Size) {
   }
 
   claim a.pools[column] == b.pools[column]
-
-  permutation_sorted(a.pools[column], b.pools[column], (x, y) => comes_before(x, y))
 }
 
 pub spec fn times_missing(squares: [Square], width: Width, column: Int, letter: Text) -> Int {

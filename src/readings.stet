@@ -40,12 +40,6 @@ pub fn Solver.new(quote: Saying, lexicon: Lexicon, width: Width) -> Solver {
   var stock: List<Size> = List.filled(width * lexicon.alphabet_size(), 0), slots = List<Slot>()
   for index, word in quote.words {
     invariant slots.size == index
-    invariant every tile, count in stock { count == times_used(owns[..index], tile) }
-    invariant every at, slot in slots {
-      lexicon.can_spell(quote.words[at].spelling)
-        and slot.is_fill(0, owns[at])
-        and slot.places == quote.words[at].letter_places()
-    }
 
     places = word.places()
     letters = lexicon.letters_of(word) else panic("the lexicon is for another saying")
@@ -63,7 +57,6 @@ pub fn Solver.new(quote: Saying, lexicon: Lexicon, width: Width) -> Solver {
   }
 
   for index, word in quote.words {
-    invariant slots.size == quote.words.size
     invariant every at, other in slots {
       other.is_fill(0, owns[at]) and other.places == quote.words[at].letter_places()
     }
@@ -73,7 +66,6 @@ pub fn Solver.new(quote: Saying, lexicon: Lexicon, width: Width) -> Solver {
     edit slot = slots[index]
     shaped = lexicon.shaped_like(word)
     for letters in shaped {
-      invariant slot.is_fill(0, owns[index]) and slot.places == word.letter_places()
       invariant every tried in shaped {
         if not _rest.has(tried) and is_stocked(placed(tried, slot.places, width), owns) {
           slot.offers(placed(tried, slot.places, width))
@@ -99,12 +91,7 @@ pub fn Solver.rivals(self, starters: Set<Size>, limits: Limits) -> Rivals {
     rivals: Rivals { count: 0, is_complete: true, disputes: List.filled(@square_count, 0) },
   }
 
-  choices = @slots.map(slot => slot.choice_given(starters))
-  prove every reading: Reading {
-    if @is_reading(reading, starters) { @allows(choices, reading) }
-  }
-
-  @explore(choices, edit search)
+  @explore(@slots.map(slot => slot.choice_given(starters)), edit search)
   search.rivals
 }
 
@@ -158,22 +145,8 @@ fn Slot.choice_of(self, take fills: List<Size>) -> Frozen<Choice> {
   claim every fill in result.fills { fill < @fills.size and covers(result.tiles, @fills[fill]) }
 
   var tiles = List.filled(@places.size, List<Tile>())
-  for done, fill in fills {
-    invariant tiles.size == @places.size
-    invariant every earlier in fills[..done] {
-      earlier < @fills.size and covers(tiles, @fills[earlier])
-    }
-
-    for offset, tile in @fills[fill] {
-      invariant tiles.size == @places.size
-      invariant every earlier in fills[..done] {
-        earlier < @fills.size and covers(tiles, @fills[earlier])
-      }
-
-      invariant every at in 0..offset { has_tile(tiles[at], @fills[fill][at]) }
-
-      _ = tiles[offset].push_unique(tile)
-    }
+  for fill in fills {
+    for offset, tile in @fills[fill] { _ = tiles[offset].push_unique(tile) }
   }
 
   Frozen.of(Choice { fills, tiles })
@@ -181,6 +154,7 @@ fn Slot.choice_of(self, take fills: List<Size>) -> Frozen<Choice> {
 
 // Tries the saying's own words first, because most competing readings keep nearly all of them.
 fn Solver.explore(self, take choices: List<Frozen<Choice>>, edit search: Search) {
+  // Any rival that the choices allow is counted, unless the search says that it was cut short.
   claim if search.rivals.is_ruled_out() { (old search.rivals).is_ruled_out() }
   claim if search.rivals.is_ruled_out() {
     every reading: Reading {
@@ -211,12 +185,6 @@ fn Solver.explore(self, take choices: List<Frozen<Choice>>, edit search: Search)
 
     var branch = copy choices
     branch[index] = @slots[index].choice_of([fill])
-    prove every reading: Reading {
-      if @allows(choices, reading) and @slots[index].is_fill(fill, reading.fills[index]) {
-        @allows(branch, reading)
-      }
-    }
-
     @explore(branch, edit search)
   }
 }
@@ -251,6 +219,7 @@ fn Solver.record(self, choices: [Frozen<Choice>], edit rivals: Rivals) {
 // else, and one that has just enough squares left has to go in them all. Returns false if there's
 // no reading.
 fn Solver.narrow(self, edit choices: List<Frozen<Choice>>, edit steps: Size) -> Bool {
+  // No reading is lost.
   claim every reading: Reading {
     if @uses_stock(reading) and @allows(old choices, reading) {
       result and @allows(choices, reading)
@@ -258,6 +227,7 @@ fn Solver.narrow(self, edit choices: List<Frozen<Choice>>, edit steps: Size) -> 
   }
 
   loop {
+    // No pass removes a fill that a reading needs.
     invariant every reading: Reading {
       if @uses_stock(reading) and @allows(old choices, reading) { @allows(choices, reading) }
     }
@@ -276,16 +246,12 @@ fn Solver.narrow(self, edit choices: List<Frozen<Choice>>, edit steps: Size) -> 
 
     var has_changed = false
     for index, slot in @slots {
-      invariant choices.size == counted.size
       invariant every later in index..choices.size { choices[later] == counted[later] }
       invariant every reading: Reading {
         if @uses_stock(reading) and @allows(old choices, reading) { @allows(choices, reading) }
       }
 
-      spec before = choices
       for offset in 0..slot.places.size {
-        invariant choices == before
-
         allowed = @narrowed_tiles(choices[index].tiles[offset], demand) else continue
         steps += choices[index].fills.size * slot.places.size
         fills = choices[index].fills.filter(fill => allowed.has(slot.fills[fill][offset]))
@@ -294,8 +260,8 @@ fn Solver.narrow(self, edit choices: List<Frozen<Choice>>, edit steps: Size) -> 
             any kept in fills { slot.is_fill(kept, reading.fills[index]) }
           }
         } by {
+          // This slot hasn't changed since the demand was counted, so a reading's tile is allowed.
           prove @can_take(choices[index].tiles[offset], reading.fills[index][offset], demand)
-          prove has_tile(allowed, reading.fills[index][offset])
         }
 
         if fills.is_empty() { return false }

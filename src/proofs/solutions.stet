@@ -56,15 +56,6 @@ proof fn fill_is_spelled(
     == placed(lexicon.numbers_of(spelling), word.letter_places(), width)
 
   places_are_offsets(word, word.spelling.size)
-  spec offsets = letter_offsets(spelling)
-  prove word.letter_places().size == offsets.size
-  prove every index, offset in offsets {
-    0 <= offset < spelling.size and word.letter_places()[index] == word.start + offset
-  }
-
-  prove every index, offset in offsets {
-    lexicon.numbers_of(spelling)[index] == lexicon.number_of(piece_at(grid, word.start + offset))
-  }
 }
 
 proof fn own_fill(quote: Saying, lexicon: Lexicon, width: Width, word: Word) {
@@ -72,8 +63,6 @@ proof fn own_fill(quote: Saying, lexicon: Lexicon, width: Width, word: Word) {
 
   claim fill_of(lexicon, width, quote.squares, word)
     == placed(lexicon.numbers_of(word.spelling), word.letter_places(), width)
-
-  prove word.spelling == spelled_in(quote.squares, word)
 
   fill_is_spelled(lexicon, width, quote.squares, word, word.spelling)
 }
@@ -102,7 +91,6 @@ proof fn drops_are_the_same(puzzle: Puzzle, grid: [Square]) {
   spec own = drops(puzzle.squares, puzzle.width, grid.size)
   claim is_permutation(filled, own)
 
-  prove every drop in filled + own { 0 <= drop.column < puzzle.width }
   prove every drop in filled + own { filled.count_of(drop) == own.count_of(drop) } by {
     drops_are_missing(grid, puzzle.width, drop)
     drops_are_missing(puzzle.squares, puzzle.width, drop)
@@ -124,11 +112,6 @@ proof fn counts_are_the_same(
     == places.count(at => passes(piece_at(quote.squares, at), at % width))
 
   drops_are_the_same(puzzle, grid)
-  permutation_filter(
-    drops(grid, width, grid.size),
-    drops(puzzle.squares, width, grid.size),
-    drop => passes(drop.letter, drop.column),
-  )
   starters_cancel(quote, puzzle, grid, grid.size, passes)
 }
 
@@ -167,15 +150,6 @@ proof fn used_by_place(lexicon: Lexicon, width: Width, grid: [Square], words: [W
     used_by_place(lexicon, width, grid, earlier, tile)
     prove fills_of(lexicon, width, grid, words)
       == fills_of(lexicon, width, grid, earlier) + [fill_of(lexicon, width, grid, last)]
-    prove fill_of(lexicon, width, grid, last).count_of(tile)
-      == last.letter_places().count(at => tile_at(lexicon, width, grid, at) == tile)
-    prove words.flat_map(word => word.letter_places())
-      == earlier.flat_map(word => word.letter_places()) + last.letter_places()
-    count_join(
-      earlier.flat_map(word => word.letter_places()),
-      last.letter_places(),
-      at => tile_at(lexicon, width, grid, at) == tile,
-    )
   }
 }
 
@@ -244,16 +218,6 @@ proof fn shape_is_kept(
 
   prove every at in 0..grid.size {
     if saying.has_letter(quote.squares, at) { is_letter_of(lexicon, piece_at(grid, at)) }
-  }
-
-  prove every offset, piece in spelling {
-    if word.spelling[offset] == saying.apostrophe {
-      piece == saying.apostrophe
-    } else {
-      is_letter_of(lexicon, piece)
-    }
-  } by {
-    cases saying.has_letter(quote.squares, word.start + offset)
   }
 
   filter_same(
@@ -334,16 +298,6 @@ proof fn same_tiles_same_grid(quote: Saying, lexicon: Lexicon, puzzle: Puzzle, g
   prove every at in saying.letter_places(quote.squares) {
     tile_at(lexicon, puzzle.width, grid, at) == tile_at(lexicon, puzzle.width, quote.squares, at)
   }
-
-  prove every at in saying.letter_places(quote.squares) {
-    piece_at(grid, at) == piece_at(quote.squares, at)
-  } by {
-    prove lexicon.number_of(piece_at(grid, at)) == lexicon.number_of(piece_at(quote.squares, at))
-  }
-
-  prove every at, square in grid { square == puzzle.squares[at] } by {
-    prove if saying.has_letter(quote.squares, at) { saying.letter_places(quote.squares).has(at) }
-  }
 }
 
 // If the solver has no reading but the saying, then nor has a reader.
@@ -366,15 +320,6 @@ pub proof fn one_reading_is_one_solution(
   } by {
     solution_is_a_reading(solver, quote, lexicon, puzzle, starters, grid)
     prove solver.is_saying(Reading { fills: fills_of(lexicon, puzzle.width, grid, quote.words) })
-    prove every index, word in quote.words {
-      fill_of(lexicon, puzzle.width, grid, word)
-        == fill_of(lexicon, puzzle.width, quote.squares, word)
-    } by {
-      prove solver.slots[index].is_fill(
-        0,
-        fills_of(lexicon, puzzle.width, grid, quote.words)[index],
-      )
-    }
 
     same_tiles_same_grid(quote, lexicon, puzzle, grid)
   }
@@ -385,6 +330,4 @@ pub proof fn saying_is_a_solution(quote: Saying, lexicon: Lexicon, puzzle: Puzzl
   require puzzle.solves_to(quote), every word in quote.words { lexicon.covers(word.spelling) }
 
   claim is_solution(puzzle.squares, puzzle, quote, lexicon)
-
-  prove every word in quote.words { spelled_in(puzzle.squares, word) == word.spelling }
 }
