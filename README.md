@@ -48,15 +48,29 @@ With a list of 400,000 words on four cores, a proverb takes under a second, 500 
 about 20 seconds, and 1,000 take a few minutes.
 
 ## What's proved, and what's tested
-**Proved:**
-- Each column's pool holds exactly the letters missing from that column, including repeats. Drawing
-  the pools is only tested.
+**Proved** of the puzzle that's handed to the drawing code, for any saying, word list and width:
+- Each column's pool holds exactly the letters missing from that column, including repeats.
+- Each pool is sorted by its letters with their accents split off, and is the same whichever rows
+  they belong in. That this order runs from A to Z, with É after E, is only tested.
+- With its starters filled in, the grid still solves to the saying's squares, and the answer is
+  that same saying's text.
+- The saying is the only way to drop the pools' letters so that every word is in the list or the
+  saying. This covers the search, even where its limits cut it short, and the words that are kept
+  from the list. It rests on splitting the list's text into words, which is only tested.
 - No width that was compared gives away fewer words than the chosen one, or as few words and fewer
-  free letters. Finding the given-away words and the free letters is only tested.
+  free letters. Each width's given-away words, free letters and number of starters are those of its
+  own puzzle, and a word is a whole word of the saying.
 
-**Checked on every run:** starters are only accepted once a search has run to its end and found no
-competing reading. That the search misses nothing is tested, against a model that tries every drop.
+The proofs are about runs that finish. That a run always does, without a panic, is only tested.
 
-**Only tested:** the pools are alphabetical; the answer and the grid have the saying's words and
-punctuation; and no starter could be left out, as long as no search is cut short. The picture is
-tested by reading the SVG back.
+**Only tested:**
+- Turning typed text into the saying's squares and answer, with capitals, accents, white space and
+  invisible characters. The proofs start from those squares.
+- That no starter could be left out, as long as no search is cut short, and the count of competing
+  readings. Both are compared with a model that tries every drop, on sayings of up to 12 short
+  pieces.
+- Which widths are compared, the ties after free letters, and the report on standard error.
+- Drawing and saving the picture, by reading the SVG back. Generated sayings for that have up to
+  100 pieces, with accents, both kinds of apostrophe, hyphens, digits and starters.
+
+`stet prove --list-claims` lists the claims. The longer proofs about the search are in src/proofs/.
