@@ -42,6 +42,18 @@ test "whole words count most, then free letters, then readings, and then the sha
   expect best([trial(0, 1, 1, 2), trial(0, 1, 1, 3), trial(0, 1, 1, 6)]) == 1
 }
 
+fn cut_short(found: Size, width: Width) -> Trial {
+  Trial {
+    ..trial(0, 1, 0, width),
+    rivals: Rivals { count: found, is_complete: false, disputes: [] },
+  }
+}
+
+test "a count that was cut short doesn't pass for a low one" {
+  expect best([cut_short(each(0, 75), 3), trial(0, 1, 223, 6)]) == 1
+  expect best([cut_short(each(0, 75), 6), cut_short(1000, 3)]) == 1
+}
+
 test "a width that gives away a word loses, even to one that needs a starter" {
   quote = Saying.parse("cat dog")
   lexicon = Lexicon(quote, "cat dog")
