@@ -100,6 +100,21 @@ pub fn best(trials: [Trial]) -> Size {
   // Whatever else is weighed, nobody is handed a whole word when some width would hand out none.
   claim if trials.any(other => other.given_away.is_empty()) { trials[result].given_away.is_empty() }
 
+  // Of the widths that tie so far, one whose readings were all counted only loses to one that's
+  // known to have no more. If no count was finished, the shape decides.
+  claim every other in trials {
+    chosen = trials[result]
+    if other.given_away.size == chosen.given_away.size
+        and other.free_letters == chosen.free_letters {
+      if chosen.rivals.is_complete {
+        not other.rivals.is_complete or chosen.rivals.count <= other.rivals.count
+      } else {
+        not other.rivals.is_complete
+          and (chosen.puzzle.rows() - ideal_rows).abs() <= (other.puzzle.rows() - ideal_rows).abs()
+      }
+    }
+  }
+
   trials.find_min_by(trial => trial.flaws()) else panic("there's at least one trial")
 }
 
