@@ -42,7 +42,8 @@ puzzle, 2 for a wrong option or word list, and 3 if the puzzle couldn't be writt
   straight across the pools.
 
 The best width gives away the fewest words. Ties go to the fewest free letters, then the fewest
-competing readings, then the grid that's nearest to four rows, and then the narrowest.
+competing readings, then the grid that's nearest to four rows, and then the narrowest. A count of
+readings that was cut short, such as `75+`, ranks after every finished count, whatever its number.
 
 With a list of 400,000 words on four cores, a proverb takes under a second, 500 characters take
 about 20 seconds, and 1,000 take a few minutes.
@@ -60,6 +61,8 @@ about 20 seconds, and 1,000 take a few minutes.
 - No width that was compared gives away fewer words than the chosen one, or as few words and fewer
   free letters. Each width's given-away words, free letters and number of starters are those of its
   own puzzle, and a word is a whole word of the saying.
+- When tied widths are ranked, one whose readings were all counted never loses to a higher count, or
+  to one that was cut short.
 
 The proofs are about runs that finish. That a run always does, without a panic, is only tested.
 
@@ -69,7 +72,7 @@ The proofs are about runs that finish. That a run always does, without a panic, 
 - That no starter could be left out, as long as no search is cut short, and the count of competing
   readings. Both are compared with a model that tries every drop, on sayings of up to 12 short
   pieces.
-- Which widths are compared, the ties after free letters, and the report on standard error.
+- Which widths are compared, the ties after competing readings, and the report on standard error.
 - Drawing and saving the picture, by reading the SVG back. Generated sayings for that have up to
   100 pieces, with accents, both kinds of apostrophe, hyphens, digits and starters.
 

@@ -118,7 +118,9 @@ pub fn best(trials: [Trial]) -> Size {
   trials.find_min_by(trial => trial.flaws()) else panic("there's at least one trial")
 }
 
-// The worst kind of flaw comes first.
-fn Trial.flaws(self) -> (Size, Size, Size, Size) {
-  (@given_away.size, @free_letters, @rivals.count, (@puzzle.rows() - ideal_rows).abs())
+// The worst kind of flaw comes first. A count that was cut short only says how far its search got,
+// so all such counts tie, after the finished ones.
+fn Trial.flaws(self) -> (Size, Size, (Bool, Size), Size) {
+  competing = if @rivals.is_complete { (false, @rivals.count) } else { (true, 0) }
+  (@given_away.size, @free_letters, competing, (@puzzle.rows() - ideal_rows).abs())
 }
