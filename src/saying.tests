@@ -26,6 +26,12 @@ test "a letter takes one square with its accents, however they were typed" {
   expect Saying.parse("ß\u{1eb9}\u{301}").squares == [:blank("ß"), :blank("\u{1eb8}\u{301}")]
 }
 
+test "punctuation stays in place next to a letter that Unicode joins to it" {
+  expect Saying.parse(".\u{e33}").squares == [:mark("."), :blank("\u{e33}")]
+  expect Saying.parse("\u{d4e}!").squares == [:blank("\u{d4e}"), :mark("!")]
+  expect Saying.parse("a🏻").squares == [:blank("A"), :mark("🏻")]
+}
+
 test "a space keeps its dark square, whatever follows it" {
   expect Saying.parse(each("a \u{200d}b", "a \u{200c}b", "a \u{fe0f}b")).squares
     == [:blank("A"), :gap, :blank("B")]
