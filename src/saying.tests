@@ -66,7 +66,11 @@ test "the words are those that a reader sees in the solved grid" (pieces: ManyPi
 // Characters that join, hide or change case in odd ways, which random text seldom puts side by
 // side.
 const odd_chars: List<Char> =
-  "aeÉß İ'’ʼ.-7<\n\u{a0}\u{301}\u{323}\u{ad}\u{200d}\u{fe0f}👍🏻".char_list()
+  "aeÉß İ'’ʼ.-7<\n\u{a0}\u{301}\u{323}\u{ad}\u{200d}\u{fe0f}👍🏻\u{e33}\u{d4e}".char_list()
+
+fn odd_text(picks: [u8]) -> Text {
+  "a" + picks.map(pick => "{odd_chars[pick % odd_chars.size]}").join("")
+}
 
 // Returns the characters that a reader sees, with any accents split off and put in one order.
 fn seen_in(text: Str) -> List<Char> {
@@ -75,7 +79,7 @@ fn seen_in(text: Str) -> List<Char> {
 }
 
 test "the answer and the grid keep all that can be seen of any text" (picks: List<u8>, more: Text) {
-  typed = "a" + picks.map(pick => "{odd_chars[pick % odd_chars.size]}").join("") + each("", more)
+  typed = odd_text(picks) + each("", more)
   saying = Saying.parse(typed) catch :unprintable(_) { return }
 
   chunks = seen_in(typed).split_where(c => c.is_space()).filter(chunk => not chunk.is_empty())
@@ -94,4 +98,39 @@ test "the answer and the grid keep all that can be seen of any text" (picks: Lis
 
   expect seen_in(solved).map(c => unicode.upper_char(c))
     == seen_in(saying.text).map(c => unicode.upper_char(c))
+}
+
+// Unicode calls one apostrophe a letter, and a few letters are invisible.
+fn is_plainly_letter(c: Char) -> Bool {
+  unicode.is_letter(c) and c != 'ʼ' and not unicode.is_default_ignorable(c)
+}
+
+fn expect_only_letters_pooled(typed: Str) {
+  saying = Saying.parse(typed) catch :unprintable(_) { return }
+  for square in saying.squares {
+    if square is :mark(mark) { expect not mark.chars.any(c => is_plainly_letter(c)) }
+    if square is :blank(letter) {
+      bare = letter.char_list().filter(c => not unicode.category(c).label.starts_with("M"))
+      expect not bare.is_empty() and bare.all(c => is_plainly_letter(c))
+    }
+  }
+}
+
+// These planes have every character but rare ideographs and invisible tags.
+fn common_chars() -> List<Char> {
+  List.filled_by(0x20000, code => code).filter_map(code => Char.of(u32(code)))
+}
+
+test "only letters and their accents are pooled, whatever is joined to them" {
+  for c in common_chars() {
+    for neighbor in ["a", ".", "7", "ʼ", "\u{3164}"] {
+      for pair in ["{neighbor}{c}", "{c}{neighbor}"] {
+        if unicode.grapheme_count(pair) == 1 { expect_only_letters_pooled("a {pair}") }
+      }
+    }
+  }
+}
+
+test "only letters and their accents are pooled, in any text" (picks: List<u8>, more: Text) {
+  expect_only_letters_pooled(odd_text(picks) + each("", more))
 }
