@@ -71,18 +71,35 @@ fn squares_of(text: Str) -> List<Square> {
   var squares = List<Square>()
   for chunk in text.split(' ') {
     if not squares.is_empty() { squares.push(:gap) }
-    for piece in unicode.graphemes(chunk) {
-      if not is_invisible(piece) { squares.push(square_of(piece)) }
+    for run in runs_of(chunk) {
+      for piece in unicode.graphemes(run) {
+        if not is_invisible(piece) { squares.push(square_of(piece)) }
+      }
     }
   }
 
   squares
 }
 
+// Cuts the text wherever letters start or stop, because Unicode joins a few letters to any
+// punctuation beside them. Accents and invisible characters stay with what they follow.
+fn runs_of(text: Str) -> List<Str> {
+  var runs = List<Str>(), start = 0, is_in_letters = false
+  for (at, c) in unicode.char_indices(text) {
+    if is_letter(c) == is_in_letters or is_accent(c) or unicode.is_default_ignorable(c) { continue }
+    if at > start { runs.push(text[start..at]) }
+    start = at
+    is_in_letters = not is_in_letters
+  }
+
+  runs.push(text[start..])
+  runs
+}
+
 fn square_of(piece: Str) -> Square {
   capital = capital_of(piece)
   if is_apostrophe(capital) { return :mark(capital) }
-  if piece.chars.any(c => unicode.is_letter(c)) { :blank(capital) } else { :mark(piece) }
+  if piece.chars.any(c => is_letter(c)) { :blank(capital) } else { :mark(piece) }
 }
 
 // Leaves out invisible characters. Going a character at a time keeps ß in one square, where
@@ -134,6 +151,15 @@ fn words_among(squares: [Square]) -> List<Word> {
   }
 
   words
+}
+
+// Unicode's letters include one of the apostrophes, and some fillers that can't be seen.
+fn is_letter(c: Char) -> Bool {
+  unicode.is_letter(c) and c != 'ʼ' and not unicode.is_default_ignorable(c)
+}
+
+fn is_accent(c: Char) -> Bool {
+  unicode.category(c) is :nonspacing_mark | :spacing_mark | :enclosing_mark
 }
 
 fn is_apostrophe(piece: Str) -> Bool { piece is "'" | "’" | "ʼ" }
