@@ -14,6 +14,12 @@ test "case, repeats, line endings and a byte-order mark make no difference" {
   expect stand_ins("tea", "\u{feff}Eat\r\n\r\nEAT eat,tea") == ["EAT", "TEA"]
 }
 
+test "a ligature or a capital ß doesn't hide a word from the list" {
+  expect stand_ins("ﬁt sin", "fin") == ["FIN", "FIT", "SIN"]
+  expect stand_ins("fit sin", "ﬁn") == ["FIN", "FIT", "SIN"]
+  expect stand_ins("MAẞ FUẞ", "muß") == ["MUß", "MAß", "FUß"]
+}
+
 test "an apostrophe has to be in the same square" {
   expect stand_ins("we’ll sew", "well wells ewe's we's's se'll we'll") == ["SELL", "WELL"]
 }
