@@ -134,3 +134,12 @@ test "only letters and their accents are pooled, whatever is joined to them" {
 test "only letters and their accents are pooled, in any text" (picks: List<u8>, more: Text) {
   expect_only_letters_pooled(odd_text(picks) + each("", more))
 }
+
+test "a letter takes the same squares in either case" {
+  for c in common_chars().filter(c => is_plainly_letter(c) and c != 'ß') {
+    squares = Saying.parse("{c}").squares
+    for other in [unicode.upper("{c}"), unicode.lower("{c}")] {
+      if other != "{c}" { expect Saying.parse(other).squares == squares }
+    }
+  }
+}
