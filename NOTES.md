@@ -27,6 +27,7 @@
 - If every compared width gives away a word, the best is still used, and its words are named.
 - The grid is in capitals, and the answer keeps the case that was typed. Any run of white space is
   one space, and invisible characters take no square. A control character is refused.
+- A ligature such as ﬁ takes a square for each of its capitals, but ß keeps one, in either case.
 - Digits and symbols are printed in place, like punctuation, and so is an accent with no letter.
 - An apostrophe between letters is part of its word, straight or curly. A hyphen separates words.
   The word list is split into words in the same way, and its case is ignored.

@@ -71,7 +71,10 @@ fn squares_of(text: Str) -> List<Square> {
   var squares = List<Square>()
   for chunk in text.split(' ') {
     if not squares.is_empty() { squares.push(:gap) }
-    for run in runs_of(chunk) {
+
+    // Capitals come first, because one letter can turn into several squares, as ﬁ and ŉ do.
+    shown = runs_of(chunk).map(run => capitals_of(run)).join("")
+    for run in runs_of(shown) {
       for piece in unicode.graphemes(run) {
         if not is_invisible(piece) { squares.push(square_of(piece)) }
       }
@@ -97,20 +100,27 @@ fn runs_of(text: Str) -> List<Str> {
 }
 
 fn square_of(piece: Str) -> Square {
-  capital = capital_of(piece)
-  if is_apostrophe(capital) { return :mark(capital) }
-  if piece.chars.any(c => is_letter(c)) { :blank(capital) } else { :mark(piece) }
+  seen = without_invisibles(piece)
+  if is_apostrophe(seen) { return :mark(seen) }
+  if seen.chars.any(c => is_letter(c)) { :blank(seen) } else { :mark(piece) }
 }
 
-// Leaves out invisible characters. Going a character at a time keeps ß in one square, where
+// Folding gives a letter one capital where Unicode has two. ß keeps its one square, where
 // `unicode.upper` would make it SS.
-fn capital_of(piece: Str) -> Text {
-  var capital = ""
-  for c in unicode.nfd(piece).chars {
-    if not unicode.is_default_ignorable(c) { capital.push_char(unicode.upper_char(c)) }
+fn capitals_of(run: Str) -> Text {
+  if not run.chars.any(c => is_letter(c)) { return run }
+
+  folded = unicode.fold_simple(unicode.nfd(without_invisibles(run)))
+  unicode.nfc(folded.split_text("ß").map(between => unicode.upper(between)).join("ß"))
+}
+
+fn without_invisibles(text: Str) -> Text {
+  var seen = ""
+  for c in text.chars {
+    if not unicode.is_default_ignorable(c) { seen.push_char(c) }
   }
 
-  unicode.nfc(capital)
+  seen
 }
 
 // A word is a run of letters, which goes on past an apostrophe if another letter follows.

@@ -29,6 +29,7 @@ test "a letter takes one square with its accents, however they were typed" {
 test "punctuation stays in place next to a letter that Unicode joins to it" {
   expect Saying.parse(".\u{e33}").squares == [:mark("."), :blank("\u{e33}")]
   expect Saying.parse("\u{d4e}!").squares == [:blank("\u{d4e}"), :mark("!")]
+  expect Saying.parse("\u{d4e}ŉ").squares == [:blank("\u{d4e}"), :mark("ʼ"), :blank("N")]
   expect Saying.parse("a🏻").squares == [:blank("A"), :mark("🏻")]
 }
 
@@ -66,7 +67,7 @@ test "the words are those that a reader sees in the solved grid" (pieces: ManyPi
 // Characters that join, hide or change case in odd ways, which random text seldom puts side by
 // side.
 const odd_chars: List<Char> =
-  "aeÉß İ'’ʼ.-7<\n\u{a0}\u{301}\u{323}\u{ad}\u{200d}\u{fe0f}👍🏻\u{e33}\u{d4e}".char_list()
+  "aeÉßẞﬁŉ İ'’ʼ.-7<\n\u{a0}\u{301}\u{323}\u{ad}\u{200d}\u{fe0f}👍🏻\u{e33}\u{d4e}".char_list()
 
 fn odd_text(picks: [u8]) -> Text {
   "a" + picks.map(pick => "{odd_chars[pick % odd_chars.size]}").join("")
@@ -76,6 +77,10 @@ fn odd_text(picks: [u8]) -> Text {
 fn seen_in(text: Str) -> List<Char> {
   shown = text.char_list().filter(c => not unicode.is_default_ignorable(c))
   unicode.nfd(shown.map(c => "{c}").join("")).char_list()
+}
+
+fn in_capitals(chars: [Char]) -> Text {
+  chars.map(c => if c is 'ß' | 'ẞ' { "ß" } else { unicode.upper(unicode.lower("{c}")) }).join("")
 }
 
 test "the answer and the grid keep all that can be seen of any text" (picks: List<u8>, more: Text) {
@@ -96,8 +101,7 @@ test "the answer and the grid keep all that can be seen of any text" (picks: Lis
     }
   }
 
-  expect seen_in(solved).map(c => unicode.upper_char(c))
-    == seen_in(saying.text).map(c => unicode.upper_char(c))
+  expect in_capitals(seen_in(solved)) == in_capitals(seen_in(saying.text))
 }
 
 // Unicode calls one apostrophe a letter, and a few letters are invisible.
