@@ -6,9 +6,23 @@
   about four rows.
 - **What gives a word away?** We count a word whose letters are all free, and a word of three or
   more letters that can be read straight across the pools. A letter is free if it's a starter, or if
-  its pool offers no other letter.
+  its pool offers no other letter. A word of two letters, or one that runs on to the next row, isn't
+  counted when it lines up in the pools.
 - **What if the word list lacks a word of the saying?** Names and family words often won't be in it.
   We treat them as words, and say which they were, in case one is a typo.
+- **How hard should we try to hide every word?** Starters are chosen one at a time, so a width can
+  give away a word that other starters would have hidden. With examples/words.txt, "A place for
+  everything, and everything in its place." does so at `--width 18`. Searching all sets of starters
+  would avoid that, but take longer. Nor do we look past the usual widths when each gives one away.
+- **Whose alphabet?** We sort by Unicode's numbers, with accents split off. That suits English, but
+  Polish Ł comes after Z, and Ukrainian Є, І and Ї come before А. The alternative is an option that
+  names the language.
+- **Should ‘, ´ or ` between letters be an apostrophe?** People do type don‘t. We take it as two
+  words, DON and T, and the maker only hears of it if the list lacks them.
+- **Should a title be checked as the saying is?** A control character in it, or a byte that isn't
+  UTF-8, is drawn as a placeholder with no warning. The alternative is to refuse it.
+- **Should a very long saying be refused?** There's no limit, and nothing is shown while it works.
+  A thousand characters can take minutes.
 
 ## Rules that must always hold
 1. Each column's pool holds exactly the letters missing from that column, including repeats.
@@ -29,6 +43,7 @@
   one space, and invisible characters take no square. A control character is refused.
 - A ligature such as ﬁ takes a square for each of its capitals, but ß keeps one, in either case.
 - Digits and symbols are printed in place, like punctuation, and so is an accent with no letter.
+  Unicode says what's a letter, so the º of 350º goes in a pool.
 - An apostrophe between letters is part of its word, straight or curly. A hyphen separates words.
   The word list is split into words in the same way, and its case is ignored.
 - An accented letter differs from the plain one, and follows it in a pool. Letters with no plain

@@ -60,7 +60,8 @@ about 20 seconds, and 1,000 take a few minutes.
   from the list. It rests on splitting the list's text into words, which is only tested.
 - No width that was compared gives away fewer words than the chosen one, or as few words and fewer
   free letters. Each width's given-away words, free letters and number of starters are those of its
-  own puzzle, and a word is a whole word of the saying.
+  own puzzle, and a word is a whole word of the saying. Each width is judged with the starters that
+  it was given, though other starters might have given away less.
 - When tied widths are ranked, one whose readings were all counted never loses to a higher count, or
   to one that was cut short.
 
@@ -68,10 +69,11 @@ The proofs are about runs that finish. That a run always does, without a panic, 
 
 **Only tested:**
 - Turning typed text into the saying's squares and answer, with capitals, accents, white space and
-  invisible characters. The proofs start from those squares.
+  invisible characters. That includes which squares are letters to pool, and which are printed in
+  place. The proofs start from those squares.
 - That no starter could be left out, as long as no search is cut short, and the count of competing
   readings. Both are compared with a model that tries every drop, on sayings of up to 12 short
-  pieces.
+  pieces. The proofs alone would allow a puzzle with every letter filled in.
 - Which widths are compared, the ties after competing readings, and the report on standard error.
 - Drawing and saving the picture, by reading the SVG back. Generated sayings for that have up to
   100 pieces, with accents, both kinds of apostrophe, hyphens, digits and starters.
