@@ -92,3 +92,27 @@ test "a wrong option exits with 2, and a failed save with 3" with scenarios {
       == refusal(3, "the puzzle couldn't be written: \"no/a.svg\": no such file or folder")
   })
 }
+
+const dear_words = "you\nwon't\ndon't\ndear\nwear\n"
+
+test "an odd apostrophe doesn't hide a competing reading" with scenarios {
+  report = "Width 7, 3 rows. Competing readings: 1. Starter letters: 1.\n"
+  with_tool(() => {
+    write_file("plain", dear_words)
+    made = run_command("'You won‘t, dear.' --width 7 -w plain")
+    expect made.exit_code == 0 and made.stderr == report
+    expect made.stdout.contains(">‘</text>") and made.stdout.contains(">You won‘t, dear.</text>")
+
+    write_file("odd", "you\nwon´t\ndon`t\ndear\nwear\n")
+    expect run_command("\"You won't, dear.\" --width 7 -w odd -o p.svg")
+      == CommandResult { stderr: report }
+  })
+}
+
+test "an odd apostrophe is punctuation unless it's between letters" with scenarios {
+  with_tool(() => {
+    write_file("words", "the\nday\nit\n")
+    made = run_command("'‘Tis the dogs´ day, isn`t it?' -w words -o p.svg")
+    expect made.exit_code == 0 and made.stderr.ends_with("Not in the word list: TIS DOGS ISN'T\n")
+  })
+}
