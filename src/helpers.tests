@@ -21,9 +21,22 @@ pub table Piece | typed: Str         | shown: Str {
   curly         | "’"                | "’"
   curly_word    | "a’b "             | "A|’|B| "
   straight_word | "b'a "             | "B|'|A| "
+  opening_word  | "b‘a "             | "B|‘|A| "
+  acute         | "´"                | "´"
+  backtick      | "`"                | "`"
   hyphen        | "ba-"              | "B|A|-"
   digit         | "ab7"              | "A|B|7"
   joiner        | "\u{200d}c "       | "C| "
+}
+
+// The marks that people type for an apostrophe.
+pub table Apostrophe | typed: Str {
+  straight           | "'"
+  curly              | "’"
+  modifier           | "ʼ"
+  opening            | "‘"
+  acute              | "´"
+  backtick           | "`"
 }
 
 // The model of a reader is too slow for long sayings.
@@ -195,7 +208,8 @@ fn shown(square: Square) -> Text {
 
 // This only knows the punctuation that generated sayings have.
 pub fn plain_words(grid: [Text]) -> List<Text> {
-  var spaced = grid.join("").replace("’", "'")
+  var spaced = grid.join("")
+  for mark in Apostrophe.all { spaced = spaced.replace(mark.typed, "'") }
   for separator in ["&", "-", "7", "''"] { spaced = spaced.replace(separator, " ") }
   spaced.words().map(word => Text(word.trim_chars("'"))).filter(word => word != "")
 }

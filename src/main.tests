@@ -1,5 +1,6 @@
 // These tests run the real main on a simulated machine.
 import server/scenarios { CommandResult, read_file, run_command, write_file }
+import ./helpers { Apostrophe, Pieces, typed_from, word_list_without }
 
 const word_list = "a\nbe\ncat\ncot\ndag\ndog\nkind\n"
 
@@ -114,5 +115,29 @@ test "an odd apostrophe is punctuation unless it's between letters" with scenari
     write_file("words", "the\nday\nit\n")
     made = run_command("'‘Tis the dogs´ day, isn`t it?' -w words -o p.svg")
     expect made.exit_code == 0 and made.stderr.ends_with("Not in the word list: TIS DOGS ISN'T\n")
+  })
+}
+
+// Returns the report, and the picture as far as its answer, with straight apostrophes in the grid.
+fn made_with(typed: Str, listed: Str, in_saying: Apostrophe, in_list: Apostrophe) -> (Text, Text) {
+  write_file("words", listed.replace("'", in_list.typed))
+  made = run_command("-w words --compare", input: typed.replace("'", in_saying.typed))
+  expect made.exit_code == 0
+  var drawn = Text(made.stdout.cut_text("<line ").0)
+  for mark in Apostrophe.all { drawn = drawn.replace(">{mark.typed}<", ">&#39;<") }
+  (made.stderr, drawn)
+}
+
+test "the puzzle and its report are the same whichever apostrophes are typed" (
+  pieces: Pieces,
+  omitted: u64,
+  in_saying: Apostrophe,
+  in_list: Apostrophe,
+) with scenarios {
+  typed = "a'b " + typed_from(pieces)
+  listed = word_list_without(omitted).join("\n")
+  with_tool(() => {
+    expect made_with(typed, listed, in_saying, in_list)
+      == made_with(typed, listed, :straight, :straight)
   })
 }

@@ -199,7 +199,8 @@ pub spec fn is_in_word(squares: [Square], at: Int) -> Bool {
   has_letter(squares, at)
     or (has_letter(squares, at - 1)
       and has_letter(squares, at + 1)
-      and squares[at] is :mark("'" | "’" | "ʼ"))
+      and squares[at] is :mark(mark)
+      and without_invisibles(mark) is "'" | "’" | "ʼ" | "‘" | "´" | "`")
 }
 
 // How a square that's part of a word is spelled.

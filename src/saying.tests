@@ -1,5 +1,5 @@
 import unicode
-import ./helpers { ManyPieces, plain_words, shown_from, typed_from }
+import ./helpers { Apostrophe, ManyPieces, plain_words, shown_from, typed_from }
 
 fn spellings(typed: Str) -> List<Text> { Saying.parse(typed).words.map(word => word.text()) }
 
@@ -41,7 +41,14 @@ test "a space keeps its dark square, whatever follows it" {
 }
 
 test "an apostrophe is still one with an invisible character after it" {
-  expect spellings("don" + each("'", "’", "ʼ") + each("\u{200c}", "\u{fe0f}") + "t") == ["DON'T"]
+  expect spellings("don" + each(Apostrophe.all).typed + each("\u{200c}", "\u{fe0f}") + "t")
+    == ["DON'T"]
+}
+
+test "a mark outside a word is printed as it was typed, with whatever styles it" {
+  mark = each("‘", "´", "`", "!") + each("", "\u{fe01}")
+  expect Saying.parse("{mark}a").squares == [:mark(mark), :blank("A")]
+  expect spellings("{mark}a{mark} b{mark}{mark}c{mark}7") == ["A", "B", "C"]
 }
 
 test "a saying needs a letter, and has to be printable" {
@@ -67,7 +74,7 @@ test "the words are those that a reader sees in the solved grid" (pieces: ManyPi
 // Characters that join, hide or change case in odd ways, which random text seldom puts side by
 // side.
 const odd_chars: List<Char> =
-  "aeÉßẞﬁŉ İ'’ʼ.-7<\n\u{a0}\u{301}\u{323}\u{ad}\u{200d}\u{fe0f}👍🏻\u{e33}\u{d4e}".char_list()
+  "aeÉßẞﬁŉ İ'’ʼ‘´`.-7<\n\u{a0}\u{301}\u{323}\u{ad}\u{200d}\u{fe0f}👍🏻\u{e33}\u{d4e}".char_list()
 
 fn odd_text(picks: [u8]) -> Text {
   "a" + picks.map(pick => "{odd_chars[pick % odd_chars.size]}").join("")
