@@ -17,8 +17,6 @@
 - **Whose alphabet?** We sort by Unicode's numbers, with accents split off. That suits English, but
   Polish Ł comes after Z, and Ukrainian Є, І and Ї come before А. The alternative is an option that
   names the language.
-- **Should ‘, ´ or ` between letters be an apostrophe?** People do type don‘t. We take it as two
-  words, DON and T, and the maker only hears of it if the list lacks them.
 - **Should a title be checked as the saying is?** A control character in it, or a byte that isn't
   UTF-8, is drawn as a placeholder with no warning. The alternative is to refuse it.
 - **Should a very long saying be refused?** There's no limit, and nothing is shown while it works.
@@ -32,6 +30,8 @@
 5. A starter letter is only filled in where the puzzle needs it, or where a search was cut short
    before it could tell.
 6. A width that gives away whole words is never chosen over a compared one that gives away fewer.
+7. Whichever apostrophe is typed between two letters, in the saying or the list, the puzzle has the
+   same width, pools, starters and report.
 
 ## Other rules
 - Words run on from one row to the next, and a space keeps its dark square even at a row's edge.
@@ -44,7 +44,8 @@
 - A ligature such as ﬁ takes a square for each of its capitals, but ß keeps one, in either case.
 - Digits and symbols are printed in place, like punctuation, and so is an accent with no letter.
   Unicode says what's a letter, so the º of 350º goes in a pool.
-- An apostrophe between letters is part of its word, straight or curly. A hyphen separates words.
+- Between two letters, each of ' ’ ʼ ‘ ´ and ` is an apostrophe, and part of its word. Anywhere else
+  it's punctuation. The grid and the answer keep the mark that was typed. A hyphen separates words.
   The word list is split into words in the same way, and its case is ignored.
 - An accented letter differs from the plain one, and follows it in a pool. Letters with no plain
   form, such as Æ and ß, come after Z. The grid always runs from left to right.

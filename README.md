@@ -71,11 +71,12 @@ The proofs are about runs that finish. That a run always does, without a panic, 
 - Turning typed text into the saying's squares and answer, with capitals, accents, white space and
   invisible characters. That includes which squares are letters to pool, and which are printed in
   place. The proofs start from those squares.
+- That the puzzle and its report are the same whichever apostrophe is typed.
 - That no starter could be left out, as long as no search is cut short, and the count of competing
   readings. Both are compared with a model that tries every drop, on sayings of up to 12 short
   pieces. The proofs alone would allow a puzzle with every letter filled in.
 - Which widths are compared, the ties after competing readings, and the report on standard error.
 - Drawing and saving the picture, by reading the SVG back. Generated sayings for that have up to
-  100 pieces, with accents, both kinds of apostrophe, hyphens, digits and starters.
+  100 pieces, with accents, several kinds of apostrophe, hyphens, digits and starters.
 
 `stet prove --list-claims` lists the claims. The longer proofs about the search are in src/proofs/.

@@ -99,9 +99,11 @@ fn runs_of(text: Str) -> List<Str> {
   runs
 }
 
+// A mark keeps any invisible characters, since they can choose how an emoji or a quote is drawn. A
+// true apostrophe has no use for them.
 fn square_of(piece: Str) -> Square {
   seen = without_invisibles(piece)
-  if is_apostrophe(seen) { return :mark(seen) }
+  if seen is "'" | "’" | "ʼ" { return :mark(seen) }
   if seen.chars.any(c => is_letter(c)) { :blank(seen) } else { :mark(piece) }
 }
 
@@ -145,7 +147,7 @@ fn words_among(squares: [Square]) -> List<Word> {
     is_before_letter = squares.get(at + 1) is some(:blank(_))
     match square {
       :blank(letter) => spelling.push(letter)
-      :mark(mark) if is_apostrophe(mark) and is_before_letter and not spelling.is_empty() => {
+      :mark(mark) if is_before_letter and not spelling.is_empty() and can_be_apostrophe(mark) => {
         spelling.push(apostrophe)
       }
       else => if not spelling.is_empty() {
@@ -172,7 +174,10 @@ fn is_accent(c: Char) -> Bool {
   unicode.category(c) is :nonspacing_mark | :spacing_mark | :enclosing_mark
 }
 
-fn is_apostrophe(piece: Str) -> Bool { piece is "'" | "’" | "ʼ" }
+// People also type an opening quote, an acute accent or a backtick for one.
+fn can_be_apostrophe(mark: Str) -> Bool {
+  without_invisibles(mark) is "'" | "’" | "ʼ" | "‘" | "´" | "`"
+}
 
 // A soft hyphen or a byte-order mark often comes along when text is pasted.
 fn is_invisible(piece: Str) -> Bool { piece.chars.all(c => unicode.is_default_ignorable(c)) }
