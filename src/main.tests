@@ -141,3 +141,31 @@ test "the puzzle and its report are the same whichever apostrophes are typed" (
       == made_with(typed, listed, :straight, :straight)
   })
 }
+
+// Tries the command with its picture printed, saved to a new file and saved over an old one.
+fn expect_refused(arguments: Str, expected: CommandResult, input: Str = "") {
+  write_file("old.svg", "last month's puzzle")
+  for out in ["", "-o new.svg", "-o old.svg"] {
+    expect run_command("{arguments} {out}", input) == expected
+  }
+
+  expect read_file("new.svg") is none and read_file("old.svg") == "last month's puzzle"
+}
+
+test "a title that can't be printed is refused" with scenarios {
+  with_tool(() => {
+    write_file("words", dear_words)
+    expect_refused(
+      "\"You won't, dear.\" -w words --title 'Gran\u{7}ma'",
+      refusal(2, "the title has a character that can't be printed: U+0007"),
+    )
+  })
+}
+
+test "a title may be empty, or have line breaks and tabs" with scenarios {
+  title = each("", "Grandma\nSays", "Grandma\tSays")
+  with_tool(() => {
+    made = run_command("Hi -w words --title '{title}'")
+    expect made.exit_code == 0 and made.stdout.contains("<title>{title}</title>")
+  })
+}
