@@ -3,6 +3,7 @@ import cli
 import cores
 import io
 import system
+import unicode
 import ./giveaways
 import ./lexicon { Lexicon }
 import ./picture
@@ -75,6 +76,14 @@ fn run(options: Options) {
   // The grid that's drawn and the answer below it are both the saying that was read.
   claim before picture.draw(drawn, _, answer) {
     any read_saying(_) returned said { drawn.solves_to(said) and answer == said.text }
+  }
+
+  // The title is the one that was given, and has only printable characters, white space and
+  // invisible ones.
+  claim before picture.draw(_, title, _) {
+    title == options.title and every c in title.chars {
+      unicode.is_printable(c) or c.is_space() or unicode.is_default_ignorable(c)
+    }
   }
 
   // The word list is read for that same saying.

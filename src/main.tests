@@ -1,4 +1,5 @@
 // These tests run the real main on a simulated machine.
+import shlex
 import server/scenarios { CommandResult, read_file, run_command, write_file }
 import ./helpers { Apostrophe, Pieces, typed_from, word_list_without }
 
@@ -167,5 +168,20 @@ test "a title may be empty, or have line breaks and tabs" with scenarios {
   with_tool(() => {
     made = run_command("Hi -w words --title '{title}'")
     expect made.exit_code == 0 and made.stdout.contains("<title>{title}</title>")
+  })
+}
+
+test "a title is refused for just the characters that a saying is" (first: Char, last: Char)
+    with scenarios {
+  text = "a{first}b{last}"
+  with_tool(() => {
+    as_saying = run_command(shlex.join([text, "-w", "words"]))
+    as_title = run_command(shlex.join(["Hi", "-w", "words", "--title", text]))
+    if as_saying.exit_code == 0 {
+      expect as_title.exit_code == 0
+    } else {
+      expect as_title
+        == CommandResult { exit_code: 2, stderr: as_saying.stderr.replace("saying", "title") }
+    }
   })
 }
