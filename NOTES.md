@@ -17,8 +17,9 @@
 - **Whose alphabet?** We sort by Unicode's numbers, with accents split off. That suits English, but
   Polish Ł comes after Z, and Ukrainian Є, І and Ї come before А. The alternative is an option that
   names the language.
-- **Should a title be checked as the saying is?** A control character in it, or a byte that isn't
-  UTF-8, is drawn as a placeholder with no warning. The alternative is to refuse it.
+- **Should a form feed or a vertical tab in a title be drawn as a space?** A saying takes them as
+  white space, so a title isn't refused for them. But SVG can't hold either, so each is drawn as a
+  placeholder, with no warning. We leave that, because other inputs have to keep their pictures.
 - **Should a very long saying be refused?** There's no limit, and nothing is shown while it works.
   A thousand characters can take minutes.
 
@@ -41,6 +42,8 @@
 - If every compared width gives away a word, the best is still used, and its words are named.
 - The grid is in capitals, and the answer keeps the case that was typed. Any run of white space is
   one space, and invisible characters take no square. A control character is refused.
+- A title is refused for any character that a saying would be. It may be empty, or have line breaks
+  and tabs.
 - A ligature such as ﬁ takes a square for each of its capitals, but ß keeps one, in either case.
 - Digits and symbols are printed in place, like punctuation, and so is an accent with no letter.
   Unicode says what's a letter, so the º of 350º goes in a pool.

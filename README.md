@@ -32,7 +32,7 @@ Without `-o` the SVG is printed, and without a saying it's read from standard in
 The word list is a UTF-8 file with a word on each line. examples/words.txt is a small one, and a
 fuller list will catch more competing readings. `--width` fixes the width, and `--min-width` and
 `--max-width` bound those that are compared. The exit code is 1 for a saying that can't make a
-puzzle, 2 for a wrong option or word list, and 3 if the puzzle couldn't be written.
+puzzle, 2 for a wrong option, title or word list, and 3 if the puzzle couldn't be written.
 
 ## How the width is chosen
 - A **competing reading** is another way to drop the letters that also makes only known words,
@@ -64,6 +64,8 @@ about 20 seconds, and 1,000 take a few minutes.
   it was given, though other starters might have given away less.
 - When tied widths are ranked, one whose readings were all counted never loses to a higher count, or
   to one that was cut short.
+- The title is the one that was given, and has only printable characters, white space and invisible
+  ones. That no other title is refused is only tested.
 
 The proofs are about runs that finish. That a run always does, without a panic, is only tested.
 

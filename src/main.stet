@@ -46,7 +46,7 @@ fn read_saying(given: Text?) -> Saying {
   Saying.parse(typed) catch e {
     fail Failure.bad_saying(match e {
       :no_letters => "the saying has no letters"
-      :unprintable(c) => "the saying has a character that can't be printed: U+{Int(c).hex(4)}"
+      :unprintable(c) => unprintable_message("saying", c)
     })
   }
 }
@@ -54,6 +54,16 @@ fn read_saying(given: Text?) -> Saying {
 fn read_input() -> Text {
   input = io.read_stdin() catch e { fail Failure.bad_input("{e}") }
   input.into_text() else fail Failure.bad_saying("the saying isn't UTF-8")
+}
+
+fn check_title(title: Str) {
+  if saying.first_unprintable(title) is some(c) {
+    fail Failure.bad_input(unprintable_message("title", c))
+  }
+}
+
+fn unprintable_message(what: Str, c: Char) -> Text {
+  "the {what} has a character that can't be printed: U+{Int(c).hex(4)}"
 }
 
 fn read_lexicon(quote: Saying, path: Path) -> Lexicon {
@@ -114,6 +124,7 @@ fn run(options: Options) {
   }
 
   if options.out is some(out) { protect_word_list(options.words.path(), out.path()) }
+  check_title(options.title)
   quote = read_saying(options.saying)
   lexicon = read_lexicon(quote, options.words.path())
 

@@ -175,7 +175,7 @@ test "a title is refused for just the characters that a saying is" (first: Char,
     with scenarios {
   text = "a{first}b{last}"
   with_tool(() => {
-    as_saying = run_command(shlex.join([text, "-w", "words"]))
+    as_saying = run_command(shlex.join(["-w", "words", text]))
     as_title = run_command(shlex.join(["Hi", "-w", "words", "--title", text]))
     if as_saying.exit_code == 0 {
       expect as_title.exit_code == 0

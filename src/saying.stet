@@ -32,16 +32,20 @@ pub type SayingError = no_letters | unprintable(Char)
 pub const apostrophe = "'"
 
 pub fn Saying.parse(typed: Str) -> Saying {
-  for c in typed.chars {
-    is_allowed = unicode.is_printable(c) or c.is_space() or unicode.is_default_ignorable(c)
-    if not is_allowed { fail SayingError.unprintable(c) }
-  }
+  if first_unprintable(typed) is some(c) { fail SayingError.unprintable(c) }
 
   text = unicode.words(typed).filter(chunk => not is_invisible(chunk)).join(" ")
   squares = squares_of(text)
   words = words_among(squares)
   if words.is_empty() { fail SayingError.no_letters }
   Saying { text, squares, words }
+}
+
+// White space and invisible characters are allowed, though they print as nothing.
+pub fn first_unprintable(text: Str) -> Char? {
+  text.char_list().first_where(c => {
+    not (unicode.is_printable(c) or c.is_space() or unicode.is_default_ignorable(c))
+  })
 }
 
 // Returns the words of any text, as they'd be spelled in a saying.
