@@ -185,3 +185,25 @@ test "a title is refused for just the characters that a saying is" (first: Char,
     }
   })
 }
+
+test "a saying of more than 500 squares is refused" with scenarios {
+  with_tool(() => {
+    write_file("words", "a\nab\n")
+    expect_refused(
+      "-w words",
+      refusal(1, "the saying is too long: it has 501 squares, and the limit is 500"),
+      input: "ab ".repeat(166) + "ab.\n",
+    )
+  })
+}
+
+test "a saying of just 500 squares is allowed, however much white space it has" with scenarios {
+  with_tool(() => {
+    write_file("words", "a\nab\n")
+    typed = "  ab".repeat(6) + " ab".repeat(160) + " a.\n"
+    made = run_command("--width 25 -w words -o p.svg", input: typed)
+    expect made.exit_code == 0
+      and made.stdout == ""
+      and made.stderr.starts_with("Width 25, 20 rows.")
+  })
+}
