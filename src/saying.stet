@@ -21,6 +21,8 @@ pub type Saying {
   pub readonly squares: List<Square>,
   pub readonly words: List<Word>,
 }
+  // Every search starts from a Saying, so none is spent on text that no page could hold.
+  claim @squares.size <= 500
   claim every square in @squares { is_bare(square) }
   // Each word is a whole word of the squares, and each letter is in exactly one of them.
   claim every word in @words { word.is_whole_in(@squares) }
