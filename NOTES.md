@@ -20,8 +20,6 @@
 - **Should a form feed or a vertical tab in a title be drawn as a space?** A saying takes them as
   white space, so a title isn't refused for them. But SVG can't hold either, so each is drawn as a
   placeholder, with no warning. We leave that, because other inputs have to keep their pictures.
-- **Should a very long saying be refused?** There's no limit, and nothing is shown while it works.
-  A thousand characters can take minutes.
 
 ## Rules that must always hold
 1. Each column's pool holds exactly the letters missing from that column, including repeats.
@@ -33,6 +31,7 @@
 6. A width that gives away whole words is never chosen over a compared one that gives away fewer.
 7. Whichever apostrophe is typed between two letters, in the saying or the list, the puzzle has the
    same width, pools, starters and report.
+8. A saying of more than 500 squares is refused before any search.
 
 ## Other rules
 - Words run on from one row to the next, and a space keeps its dark square even at a row's edge.

@@ -29,6 +29,8 @@ Without `-o` the SVG is printed, and without a saying it's read from standard in
 
     echo "Waste not, want not." | tmp/dropquote -w examples/words.txt --title "Grandma Says" > tmp/waste.svg
 
+A saying can have up to 500 squares: its letters, its marks, and one for each gap between words.
+
 The word list is a UTF-8 file with a word on each line. examples/words.txt is a small one, and a
 fuller list will catch more competing readings. `--width` fixes the width, and `--min-width` and
 `--max-width` bound those that are compared. The exit code is 1 for a saying that can't make a
@@ -45,8 +47,8 @@ The best width gives away the fewest words. Ties go to the fewest free letters, 
 competing readings, then the grid that's nearest to four rows, and then the narrowest. A count of
 readings that was cut short, such as `75+`, ranks after every finished count, whatever its number.
 
-With a list of 400,000 words on four cores, a proverb takes under a second, 500 characters take
-about 20 seconds, and 1,000 take a few minutes.
+With a list of 400,000 words on four cores, a proverb takes under a second, and 500 squares take
+about 20 seconds.
 
 ## What's proved, and what's tested
 **Proved** of the puzzle that's handed to the drawing code, for any saying, word list and width:
@@ -64,6 +66,7 @@ about 20 seconds, and 1,000 take a few minutes.
   it was given, though other starters might have given away less.
 - When tied widths are ranked, one whose readings were all counted never loses to a higher count, or
   to one that was cut short.
+- The saying has at most 500 squares. That one of just 500 is allowed is only tested.
 - The title is the one that was given, and has only printable characters, white space and invisible
   ones. That no other title is refused is only tested.
 

@@ -47,6 +47,9 @@ fn read_saying(given: Text?) -> Saying {
     fail Failure.bad_saying(match e {
       :no_letters => "the saying has no letters"
       :unprintable(c) => unprintable_message("saying", c)
+      :too_long(count) => {
+        "the saying is too long: it has {count} squares, and the limit is {saying.max_squares}"
+      }
     })
   }
 }

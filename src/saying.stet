@@ -28,7 +28,9 @@ pub type Saying {
   claim every word in @words { word.is_whole_in(@squares) }
   claim @words.flat_map(word => word.letter_places()) == letter_places(@squares)
 
-pub type SayingError = no_letters | unprintable(Char)
+pub type SayingError = no_letters | unprintable(Char) | too_long(square_count: Size)
+
+pub const max_squares = 500
 
 // Every kind of apostrophe is spelled this way in a Word.
 pub const apostrophe = "'"
@@ -38,6 +40,8 @@ pub fn Saying.parse(typed: Str) -> Saying {
 
   text = unicode.words(typed).filter(chunk => not is_invisible(chunk)).join(" ")
   squares = squares_of(text)
+  if squares.size > max_squares { fail SayingError.too_long(squares.size) }
+
   words = words_among(squares)
   if words.is_empty() { fail SayingError.no_letters }
   Saying { text, squares, words }

@@ -57,6 +57,18 @@ test "a saying needs a letter, and has to be printable" {
   expect Saying.parse("a\u{ffff}") fails :unprintable('\u{ffff}')
 }
 
+test "the limit counts squares, however they were typed" (pieces: ManyPieces) {
+  filler = each("!", "e\u{301}")
+  full = typed_from(pieces) + filler.repeat(500 - shown_from(pieces).size)
+  expect Saying.parse(" \n{full}\u{ad} \n").squares.size == 500
+  expect Saying.parse(full + filler) fails :too_long(501)
+  expect Saying.parse("{full} \n ﬁ") fails :too_long(503)
+}
+
+test "text with no letters can be too long as well" {
+  expect Saying.parse("7".repeat(501)) fails :too_long(501)
+}
+
 test "every letter of any text is in exactly one word" (typed: Text) {
   saying = Saying.parse(typed) catch _ { return }
   var letter_places = List<Size>()
@@ -92,7 +104,7 @@ fn in_capitals(chars: [Char]) -> Text {
 
 test "the answer and the grid keep all that can be seen of any text" (picks: List<u8>, more: Text) {
   typed = odd_text(picks) + each("", more)
-  saying = Saying.parse(typed) catch :unprintable(_) { return }
+  saying = Saying.parse(typed) catch :unprintable(_) | :too_long(_) { return }
 
   chunks = seen_in(typed).split_where(c => c.is_space()).filter(chunk => not chunk.is_empty())
   expect seen_in(saying.text) == chunks.join([' '])
@@ -117,7 +129,7 @@ fn is_plainly_letter(c: Char) -> Bool {
 }
 
 fn expect_only_letters_pooled(typed: Str) {
-  saying = Saying.parse(typed) catch :unprintable(_) { return }
+  saying = Saying.parse(typed) catch :unprintable(_) | :too_long(_) { return }
   for square in saying.squares {
     if square is :mark(mark) { expect not mark.chars.any(c => is_plainly_letter(c)) }
     if square is :blank(letter) {
