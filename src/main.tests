@@ -207,3 +207,13 @@ test "a saying of just 500 squares is allowed, however much white space it has" 
       and made.stderr.starts_with("Width 25, 20 rows.")
   })
 }
+
+// This is how the program is handed the byte E9 when it isn't part of a character.
+const stray_byte = system.decode_file_name([0xe9])
+
+test "an argument that isn't UTF-8 is refused in those words" with scenarios {
+  with_tool(() => {
+    expect_refused("'Caf{stray_byte} au lait' -w words", refusal(1, "the saying isn't UTF-8"))
+    expect_refused("Hi -w words --title Caf{stray_byte}", refusal(2, "the title isn't UTF-8"))
+  })
+}

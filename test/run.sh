@@ -25,5 +25,15 @@ expect_text out '>Waste not, want not.</text>'
 expect_exit 1 "$PROGRAM" '?!' --words words
 expect_text err 'no letters'
 
+# Only the built program can be given arguments that really aren't UTF-8.
+expect_exit 1 "$PROGRAM" "$(printf 'Caf\351 au lait')" --words words
+expect_text err "the saying isn't UTF-8"
+expect_exit 2 "$PROGRAM" 'Waste not.' --words words --title "$(printf 'Caf\351')"
+expect_text err "the title isn't UTF-8"
+
+# The character that stands for such a byte can also be typed, and then it's named.
+expect_exit 1 "$PROGRAM" "$(printf 'Caf\364\217\273\251')" --words words
+expect_text err "can't be printed: U+10fee9"
+
 expect_exit 0 "$PROGRAM" --help
 expect_text out usage
