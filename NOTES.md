@@ -43,6 +43,7 @@
   one space, and invisible characters take no square. A control character is refused.
 - A title is refused for any character that a saying would be. It may be empty, or have line breaks
   and tabs.
+- A saying or a title that isn't UTF-8 is refused in those words, however it was given.
 - A ligature such as ﬁ takes a square for each of its capitals, but ß keeps one, in either case.
 - Digits and symbols are printed in place, like punctuation, and so is an accent with no letter.
   Unicode says what's a letter, so the º of 350º goes in a pool.

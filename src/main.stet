@@ -42,7 +42,8 @@ Options is cli.Cli {
 type Failure = bad_saying(Text) | bad_input(Text) | write_failed(Text)
 
 fn read_saying(given: Text?) -> Saying {
-  typed = given else read_input()
+  bytes = if given is some(argument) { system.raw_name_bytes(argument) } else { read_input() }
+  typed = bytes.into_text() else fail Failure.bad_saying("the saying isn't UTF-8")
   Saying.parse(typed) catch e {
     fail Failure.bad_saying(match e {
       :no_letters => "the saying has no letters"
@@ -54,15 +55,18 @@ fn read_saying(given: Text?) -> Saying {
   }
 }
 
-fn read_input() -> Text {
-  input = io.read_stdin() catch e { fail Failure.bad_input("{e}") }
-  input.into_text() else fail Failure.bad_saying("the saying isn't UTF-8")
+fn read_input() -> List<u8> {
+  io.read_stdin() catch e { fail Failure.bad_input("{e}") }
 }
 
-fn check_title(title: Str) {
+fn read_title(argument: Str) -> Text {
+  bytes = system.raw_name_bytes(argument)
+  title = bytes.into_text() else fail Failure.bad_input("the title isn't UTF-8")
   if saying.first_unprintable(title) is some(c) {
     fail Failure.bad_input(unprintable_message("title", c))
   }
+
+  title
 }
 
 fn unprintable_message(what: Str, c: Char) -> Text {
@@ -93,8 +97,8 @@ fn run(options: Options) {
 
   // The title is the one that was given, and has only printable characters, white space and
   // invisible ones.
-  claim before picture.draw(_, title, _) {
-    title == options.title and every c in title.chars {
+  claim before picture.draw(_, heading, _) {
+    heading.bytes == system.raw_name_bytes(options.title) and every c in heading.chars {
       unicode.is_printable(c) or c.is_space() or unicode.is_default_ignorable(c)
     }
   }
@@ -127,7 +131,7 @@ fn run(options: Options) {
   }
 
   if options.out is some(out) { protect_word_list(options.words.path(), out.path()) }
-  check_title(options.title)
+  title = read_title(options.title)
   quote = read_saying(options.saying)
   lexicon = read_lexicon(quote, options.words.path())
 
@@ -145,7 +149,7 @@ fn run(options: Options) {
   trials = cores.map(choices, width => widths.try_width(quote, lexicon, width))
   best = widths.best(trials)
   proof readings.saying_is_a_solution(quote, lexicon, trials[best].puzzle)
-  svg = picture.draw(trials[best].puzzle, options.title, quote.text)
+  svg = picture.draw(trials[best].puzzle, title, quote.text)
   io.save_or_print(options.out?.path(), add => add(svg)) catch e {
     fail Failure.write_failed("the puzzle couldn't be written: {e}")
   }
