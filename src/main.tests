@@ -217,3 +217,20 @@ test "an argument that isn't UTF-8 is refused in those words" with scenarios {
     expect_refused("Hi -w words --title Caf{stray_byte}", refusal(2, "the title isn't UTF-8"))
   })
 }
+
+const example_words: [u8] = embed "../examples/words.txt"
+
+test "words that are given away are only said to be so in this puzzle" with scenarios {
+  with_tool(() => {
+    // Another starter would hide every word at this width.
+    write_file("examples", example_words)
+    made =
+      run_command("'A place for everything, and everything in its place.' -w examples --width 18")
+    expect made.stderr.lines()[1] == "This puzzle gives away: ITS"
+
+    write_file("words", "cat\ndog\n")
+    expect run_command("'Cat, dog' --width 8 -w words -o p.svg") == CommandResult {
+      stderr: "Width 8, 1 row. Competing readings: 0. Starter letters: 0.\nThis puzzle gives away: CAT DOG\n",
+    }
+  })
+}
