@@ -1,0 +1,29 @@
+import ./helpers { Pieces, SmallWidth, plain_words, shown_from, typed_from, word_list_without }
+import ./lexicon { Lexicon }
+import ./saying { Saying }
+
+// Other starters are never tried, so the report can't speak for other puzzles, even of this width.
+test "each line of the report is a fact about the puzzle that was made" (
+  pieces: Pieces,
+  width: SmallWidth,
+  omitted: u64,
+) {
+  quote = Saying.parse(typed_from(pieces))
+  listed = word_list_without(omitted)
+  lexicon = Lexicon(quote, listed.join("\n"))
+  trial = widths.try_width(quote, lexicon, width)
+
+  grid = shown_from(pieces)
+  rows = grid.size.ceil_div(width).with_noun("row", "rows")
+  starters = trial.puzzle.squares.count(square => square is :starter(_))
+  var facts: List<Text> = [
+    "Width {width}, {rows}. Competing readings: {count_text(trial.rivals)}. Starter letters: {starters}.",
+  ]
+  if not trial.given_away.is_empty() {
+    facts.push("This puzzle gives away: {trial.given_away.join(" ")}")
+  }
+
+  unlisted = Set.of(plain_words(grid).filter(word => not listed.has(word))).keys()
+  if not unlisted.is_empty() { facts.push("Not in the word list: {unlisted.join(" ")}") }
+  expect of_choice(trial, lexicon.unlisted) == facts.join("\n")
+}
