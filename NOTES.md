@@ -38,7 +38,8 @@
 - The widths that are compared by default make two to six rows, and are at most 28 columns. A long
   saying gets widths 23 to 28, however many rows that makes, and a very short one starts at 2.
 - A width beyond the saying's length is refused, except as `--max-width`.
-- If every compared width gives away a word, the best is still used, and its words are named.
+- If every compared width gives away a word, the best is still used. The report names the words that
+  this puzzle gives away, and doesn't say that no other could hide them.
 - The grid is in capitals, and the answer keeps the case that was typed. Any run of white space is
   one space, and invisible characters take no square. A control character is refused.
 - A title is refused for any character that a saying would be. It may be empty, or have line breaks

@@ -55,7 +55,7 @@ test "the maker hears of words that are given away or unlisted" with scenarios {
   with_tool(() => {
     expect run_command("Zelda -w words --width 5").stderr == """
       Width 5, 1 row. Competing readings: 0. Starter letters: 0.
-      No width that was tried hides every word. Given away: ZELDA
+      This puzzle gives away: ZELDA
       Not in the word list: ZELDA
 
       """

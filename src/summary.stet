@@ -9,9 +9,7 @@ pub fn of_choice(chosen: Trial, unlisted: [Text]) -> Text {
       + "Competing readings: {count_text(chosen.rivals)}. Starter letters: {chosen.starters}.",
   ]
   if not chosen.given_away.is_empty() {
-    lines.push(
-      "No width that was tried hides every word. Given away: {chosen.given_away.join(" ")}"
-    )
+    lines.push("This puzzle gives away: {chosen.given_away.join(" ")}")
   }
 
   if not unlisted.is_empty() { lines.push("Not in the word list: {unlisted.join(" ")}") }
