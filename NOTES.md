@@ -32,6 +32,7 @@
 7. Whichever apostrophe is typed between two letters, in the saying or the list, the puzzle has the
    same width, pools, starters and report.
 8. A saying of more than 500 squares is refused before any search.
+9. A refused run prints no SVG, and neither makes nor changes the `--out` file.
 
 ## Other rules
 - Words run on from one row to the next, and a space keeps its dark square even at a row's edge.

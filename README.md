@@ -70,6 +70,9 @@ about 20 seconds.
 - The title is the one that was given, and has only printable characters, white space and invisible
   ones. That no other title is refused is only tested.
 
+It's also proved that a run which refuses its saying, title or word list prints no SVG, and neither
+makes nor changes the `--out` file.
+
 The proofs are about runs that finish. That a run always does, without a panic, is only tested.
 
 **Only tested:**

@@ -130,6 +130,11 @@ fn run(options: Options) {
     }
   }
 
+  // A run that's refused prints no picture, and changes no file.
+  claim if fails Failure.bad_saying(_) | Failure.bad_input(_) { io.save_or_print never called }
+  claim never uses files except [io.read_text, io.is_same_file, io.save_or_print]
+  claim never uses Stdout except [io.save_or_print]
+
   if options.out is some(out) { protect_word_list(options.words.path(), out.path()) }
   title = read_title(options.title)
   quote = read_saying(options.saying)
