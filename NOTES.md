@@ -1,22 +1,6 @@
 # Notes
 
 ## Open questions
-- **What makes one width better than another?** The spec only says that giving away whole words is
-  worse. After that, we prefer fewer free letters, then fewer competing readings, then a grid of
-  about four rows.
-- **What gives a word away?** We count a word whose letters are all free, and a word of three or
-  more letters that can be read straight across the pools. A letter is free if it's a starter, or if
-  its pool offers no other letter. A word of two letters, or one that runs on to the next row, isn't
-  counted when it lines up in the pools.
-- **What if the word list lacks a word of the saying?** Names and family words often won't be in it.
-  We treat them as words, and say which they were, in case one is a typo.
-- **How hard should we try to hide every word?** Starters are chosen one at a time, so a width can
-  give away a word that other starters would have hidden. With examples/words.txt, "A place for
-  everything, and everything in its place." does so at `--width 18`. Searching all sets of starters
-  would avoid that, but take longer. Nor do we look past the usual widths when each gives one away.
-- **Whose alphabet?** We sort by Unicode's numbers, with accents split off. That suits English, but
-  Polish Ł comes after Z, and Ukrainian Є, І and Ї come before А. The alternative is an option that
-  names the language.
 - **Should a form feed or a vertical tab in a title be drawn as a space?** A saying takes them as
   white space, so a title isn't refused for them. But SVG can't hold either, so each is drawn as a
   placeholder, with no warning. We leave that, because other inputs have to keep their pictures.
@@ -35,9 +19,16 @@
 9. A refused run prints no SVG, and neither makes nor changes the `--out` file.
 
 ## Other rules
+- The best width gives away the fewest words. After that, we prefer fewer free letters, then fewer
+  competing readings, then a grid of about four rows.
+- A word is given away if its letters are all free, or if it has three or more and can be read
+  straight across the pools. A letter is free if it's a starter, or if its pool offers no other. A
+  word of two letters, or one that runs on to the next row, isn't counted when it lines up.
+- A word of the saying that the list lacks still counts as a word, and is named in case it's a typo.
 - Words run on from one row to the next, and a space keeps its dark square even at a row's edge.
 - The widths that are compared by default make two to six rows, and are at most 28 columns. A long
-  saying gets widths 23 to 28, however many rows that makes, and a very short one starts at 2.
+  saying gets widths 23 to 28, however many rows that makes, and a very short one starts at 2. No
+  others are tried, even when each of those gives a word away.
 - A width beyond the saying's length is refused, except as `--max-width`.
 - If every compared width gives away a word, the best is still used. The report names the words that
   this puzzle gives away, and doesn't say that no other could hide them.
@@ -52,10 +43,11 @@
 - Between two letters, each of ' ’ ʼ ‘ ´ and ` is an apostrophe, and part of its word. Anywhere else
   it's punctuation. The grid and the answer keep the mark that was typed. A hyphen separates words.
   The word list is split into words in the same way, and its case is ignored.
-- An accented letter differs from the plain one, and follows it in a pool. Letters with no plain
-  form, such as Æ and ß, come after Z. The grid always runs from left to right.
+- Pools are in the English alphabet's order, whatever the language. An accented letter differs from
+  the plain one, and follows it. Letters with no plain form, such as Æ, ß and Ł, come after Z, in
+  the order of their Unicode numbers. The grid always runs from left to right.
 - Counting stops at 1,000 readings, or after a fixed amount of work, so the same input always gives
   the same puzzle. A count that was cut short is shown as `12+`, or as `unknown` if it found none.
 - Starters are chosen one at a time, avoiding any that would give away a word while another will do.
-  So they aren't always the fewest possible.
+  So they aren't always the fewest possible, and can give away a word that others would have hidden.
 - Everything but the SVG goes to standard error. `--out` never overwrites the word list.

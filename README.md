@@ -3,6 +3,7 @@
 `dropquote` turns a saying into a drop-quote puzzle for a newsletter. It wraps the saying across a
 grid, and lists each column's letters alphabetically above it, for readers to drop back into the
 right rows. The puzzle is an SVG picture, with punctuation in place and the answer upside down below.
+The pools are in the English alphabet's order, which may not be another language's.
 
 ## Making a puzzle
 
