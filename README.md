@@ -80,7 +80,8 @@ The proofs are about runs that finish. That a run always does, without a panic, 
 - Turning typed text into the saying's squares and answer, with capitals, accents, white space and
   invisible characters. That includes which squares are letters to pool, and which are printed in
   place. The proofs start from those squares.
-- That the puzzle and its report are the same whichever apostrophe is typed.
+- That the puzzle and its report are the same whichever apostrophe is typed, and that an invisible
+  character after an apostrophe makes no difference.
 - That no starter could be left out, as long as no search is cut short, and the count of competing
   readings. Both are compared with a model that tries every drop, on sayings of up to 12 short
   pieces. The proofs alone would allow a puzzle with every letter filled in.

@@ -1,6 +1,6 @@
 #!/usr/bin/env python3
-# Runs the built program, $PROGRAM, on a long saying and a large word list, and reads its SVG back
-# with a real XML parser.
+# Runs the built program, $PROGRAM, on the longest saying and a large word list, and reads its SVG
+# back with a real XML parser.
 import os
 import random
 import subprocess
@@ -10,8 +10,12 @@ import xml.etree.ElementTree as xml
 SAYING = (
     "“Don’t fret, my dears,” said Grandma Zoë; “a stitch in time saves 9, salt & pepper mend most "
     "soups, and a well-baked pie <with cream> says more than any sermon—so wash your hands, and "
-    "sit down!”"
+    "sit down!” Then she‘d tell us, as she did each year, that many hands make light work, that a "
+    "watched pot won´t boil, that it isn`t wise to count your chickens before they hatch, and that "
+    "there is a place for everything, and everything in its place. We all knew them by heart, and "
+    "we said them with her, word by word."
 )
+assert len(SAYING) == 500
 
 
 def group(svg, name, tag):
@@ -31,6 +35,14 @@ random.seed(1)
 with open("words", "w") as words:
     for _ in range(300_000):
         print("".join(random.choices("etaoinshrdlucmfwyp", k=random.randint(2, 9))), file=words)
+
+# The list is refused if it's given as the saying by mistake. Its last line break takes no square.
+with open("words") as words:
+    refused = subprocess.run(
+        [os.environ["PROGRAM"], "--words", "words"], stdin=words, capture_output=True
+    )
+assert (refused.returncode, refused.stdout) == (1, b""), refused.stderr
+assert f"it has {os.path.getsize('words') - 1} squares" in refused.stderr.decode()
 
 made = subprocess.run(
     [os.environ["PROGRAM"], "--words", "words"], input=SAYING.encode(), capture_output=True
