@@ -125,7 +125,11 @@ fn made_with(typed: Str, listed: Str, in_saying: Apostrophe, in_list: Apostrophe
   made = run_command("-w words --compare", input: typed.replace("'", in_saying.typed))
   expect made.exit_code == 0
   var drawn = Text(made.stdout.cut_text("<line ").0)
-  for mark in Apostrophe.all { drawn = drawn.replace(">{mark.typed}<", ">&#39;<") }
+  for mark in Apostrophe.all {
+    // An odd apostrophe keeps a joiner that follows it, as other punctuation does.
+    for joiner in ["", "\u{200d}"] { drawn = drawn.replace(">{mark.typed}{joiner}<", ">&#39;<") }
+  }
+
   (made.stderr, drawn)
 }
 
