@@ -1,9 +1,7 @@
 # Notes
 
 ## Open questions
-- **Should a form feed or a vertical tab in a title be drawn as a space?** A saying takes them as
-  white space, so a title isn't refused for them. But SVG can't hold either, so each is drawn as a
-  placeholder, with no warning. We leave that, because other inputs have to keep their pictures.
+None.
 
 ## Rules that must always hold
 1. Each column's pool holds exactly the letters missing from that column, including repeats.
@@ -11,19 +9,24 @@
 3. The answer has the saying's words and punctuation, and so does the solved grid.
 4. A reader who fills the grid with words from the list can only arrive at the saying.
 5. A starter letter is only filled in where the puzzle needs it, or where a search was cut short
-   before it could tell.
+   before it could tell. That's judged with the shown words in, and before any hints.
 6. A width that gives away whole words is never chosen over a compared one that gives away fewer.
-7. Whichever apostrophe is typed between two letters, in the saying or the list, the puzzle has the
-   same width, pools, starters and report.
+   That too is judged with the shown words in, and before any hints.
+7. Whichever apostrophe is typed between two letters, in the saying, the list or `--show`, the puzzle
+   has the same width, pools, starters and report.
 8. A saying of more than 500 squares is refused before any search.
 9. A refused run prints no SVG, and neither makes nor changes the `--out` file.
+10. A hint never gives away a word: every word that the puzzle gives away with hints, it also gives
+    away without them.
+11. The puzzle with one more hint has the same width, and every letter filled in that it had before.
+12. Rules 1 and 4 hold with shown words and hints too.
 
 ## Other rules
 - The best width gives away the fewest words. After that, we prefer fewer free letters, then fewer
   competing readings, then a grid of about four rows.
 - A word is given away if its letters are all free, or if it has three or more and can be read
-  straight across the pools. A letter is free if it's a starter, or if its pool offers no other. A
-  word of two letters, or one that runs on to the next row, isn't counted when it lines up.
+  straight across the pools. A letter is free if it's a starter or a hint, or if its pool offers no
+  other. A word of two letters, or one that runs on to the next row, isn't counted when it lines up.
 - A word of the saying that the list lacks still counts as a word, and is named in case it's a typo.
 - Words run on from one row to the next, and a space keeps its dark square even at a row's edge.
 - The widths that are compared by default make two to six rows, and are at most 28 columns. A long
@@ -35,7 +38,7 @@
 - The grid is in capitals, and the answer keeps the case that was typed. Any run of white space is
   one space, and invisible characters take no square. A control character is refused.
 - A title is refused for any character that a saying would be. It may be empty, or have line breaks
-  and tabs.
+  and tabs. A form feed or a vertical tab in it acts as a space, everywhere in the SVG.
 - A saying or a title that isn't UTF-8 is refused in those words, however it was given.
 - A ligature such as ﬁ takes a square for each of its capitals, but ß keeps one, in either case.
 - Digits and symbols are printed in place, like punctuation, and so is an accent with no letter.
@@ -50,4 +53,20 @@
   the same puzzle. A count that was cut short is shown as `12+`, or as `unknown` if it found none.
 - Starters are chosen one at a time, avoiding any that would give away a word while another will do.
   So they aren't always the fewest possible, and can give away a word that others would have hidden.
+- `--show` is split into words as the list is, and each is filled in wherever it's a whole word of
+  the saying. Readings, starters and widths are worked out for the puzzle that has them.
+- A shown word is a known word. It's never counted as given away or named as not in the list, and its
+  letters are neither starters nor free letters. Other words are judged by the pools that are left.
+- `--show` is refused, with exit code 2, if it has no word, has anything that a title is refused for,
+  has words that aren't in the saying, or would show every word. All the missing words are named.
+- Hints go in last, and change neither the width, the starters, the report's first line nor the
+  `--compare` table. "This puzzle gives away:" speaks of the finished picture, so it can name fewer
+  words than the table, if a hint breaks up a word that could be read across the pools.
+- A square can take a hint if it's empty, its pool offers more than one different letter, and filling
+  it in leaves no word given away that wasn't before the first hint. A repeated word is two words.
+- Each hint goes in the first such square of the word with the fewest letters filled in, counting
+  starters. Ties go to the word with the most letters, and then to the earliest. When no square can
+  take one, the puzzle is made with those that were placed.
+- With `--hints`, the report adds "Hints: 2 of 9." With either option, it ends with a "Filled in:"
+  line, which has the saying's words with `_` for each empty square, and straight apostrophes.
 - Everything but the SVG goes to standard error. `--out` never overwrites the word list.
