@@ -175,6 +175,16 @@ test "a title may be empty, or have line breaks and tabs" with scenarios {
   })
 }
 
+test "a form feed or a vertical tab in a title acts as a space" with scenarios {
+  // The long title would widen the page if it were measured as one word.
+  spaced = each("Grandma Says", " Grandma  Says ", "Grandma ".repeat(12))
+  title = spaced.replace(" ", each("\u{b}", "\u{c}"))
+  with_tool(() => {
+    made = run_command("Hi -w words --title '{title}'")
+    expect made.exit_code == 0 and made == run_command("Hi -w words --title '{spaced}'")
+  })
+}
+
 test "a title is refused for just the characters that a saying is" (first: Char, last: Char)
     with scenarios {
   text = "a{first}b{last}"

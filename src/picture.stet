@@ -30,7 +30,9 @@ table Role     | font_size: Int | weight: Str | slant: Str {
 // The parts of a page, from the top down. Each is centered, and the next one goes at `bottom`.
 type Page { width: Int, bottom: Int = margin, parts: List<Html> = [] }
 
-pub fn draw(puzzle: Puzzle, title: Str, answer: Str) -> Text {
+pub fn draw(puzzle: Puzzle, typed_title: Str, answer: Str) -> Text {
+  // SVG can't hold a vertical tab or a form feed.
+  title = typed_title.replace("\u{b}", " ").replace("\u{c}", " ")
   content_width = max(
     max(puzzle.width * square_size, min_content_width),
     max(widest_word(title, :title), widest_word(answer, :answer)),
