@@ -5,7 +5,8 @@ import ./saying { Word }
 // Shorter words line up in the pools by chance all the time, so they don't catch the eye.
 const min_eye_catching_letters = 3
 
-// A letter is free if it's a starter, or if its pool offers no other.
+// A letter is free if it's a starter, or if its pool offers no other. The letters of a shown word
+// were asked for, so they don't count.
 pub fn is_free(puzzle: Puzzle, place: Size) -> Bool {
   require place < puzzle.squares.size
 
@@ -15,7 +16,7 @@ pub fn is_free(puzzle: Puzzle, place: Size) -> Bool {
   match puzzle.squares[place] {
     :starter(_) => true
     :blank(letter) => puzzle.pools[place % puzzle.width].all(pooled => pooled == letter)
-    :mark(_) | :gap => false
+    :shown(_) | :mark(_) | :gap => false
   }
 }
 
@@ -38,6 +39,7 @@ pub fn is_given_away(puzzle: Puzzle, word: Word) -> Bool {
   claim if word.spelling.first() != saying.apostrophe { result == is_exposed(puzzle, word) }
 
   places = word.places()
+  if places.all(place => puzzle.squares[place] is :shown(_)) { return false }
   places.all(place => is_free(puzzle, place)) or is_spelled_out(puzzle, word, places)
 }
 
@@ -63,7 +65,7 @@ fn is_spelled_out(puzzle: Puzzle, word: Word, places: [Size]) -> Bool {
 
 // The rest is only for claims. It says what's given away as a reader would see it.
 
-// The letter is filled in, or every empty square of its column takes that same letter.
+// The letter is a starter, or every empty square of its column takes that same letter.
 pub spec fn leaves_no_choice(puzzle: Puzzle, place: Int) -> Bool {
   match puzzle.squares.get(place) {
     some(:starter(_)) => true
@@ -90,8 +92,9 @@ pub spec fn is_level(puzzle: Puzzle, word: Word, level: Int) -> Bool {
 }
 
 pub spec fn is_exposed(puzzle: Puzzle, word: Word) -> Bool {
-  word.letter_places().all(place => leaves_no_choice(puzzle, place))
-    or can_be_read_across(puzzle, word)
+  is_shown = word.letter_places().all(place => puzzle.squares.get(place) is some(:shown(_)))
+  has_no_choice = word.letter_places().all(place => leaves_no_choice(puzzle, place))
+  not is_shown and (has_no_choice or can_be_read_across(puzzle, word))
 }
 
 pub spec fn letters_exposed(puzzle: Puzzle) -> Int {

@@ -1,6 +1,6 @@
 import ./helpers {
   ManyPieces, PageWidth, alphabet, pools_from, puzzle_of, shown_from, started, starters_from,
-  typed_from,
+  typed_from, words_from,
 }
 import ./puzzle { Width }
 import ./saying { Saying }
@@ -43,6 +43,13 @@ test "a word that runs on to the next row can't be read across the pools" {
   expect given_away("1 abc 1 zyx", 3) == []
 }
 
+test "a shown word isn't given away, even if the pools above it spell it" {
+  quote = Saying.parse("cat cat")
+  puzzle = Puzzle.showing(quote, [quote.words[0]], 4)
+  expect quote.words.map(word => is_given_away(puzzle, word)) == [false, true]
+  expect free_letter_count(puzzle) == 3
+}
+
 test "a letter is free if its column has no other" (pieces: ManyPieces, width: PageWidth) {
   grid = shown_from(pieces)
   puzzle = puzzle_of(typed_from(pieces), width)
@@ -60,18 +67,22 @@ test "the words given away are those with no choice, and those in a line of the 
   pieces: ManyPieces,
   width: PageWidth,
   given: u32,
+  picked: u32,
 ) {
+  quote = Saying.parse(typed_from(pieces))
+  shown = words_from(quote, each(0, picked))
+  shown_places = shown.flat_map(word => word.places())
   grid = shown_from(pieces)
-  starters = starters_from(grid, each(0, given))
-  pools = pools_from(grid, width, starters)
+  starters = starters_from(grid, each(0, given)).filter(at => not shown_places.has(at))
+  pools = pools_from(grid, width, starters + shown_places)
 
   // The lines of the pools as they're printed, from the bottom up.
   lines = List.filled_by(grid.size, level => {
     pools.map(pool => pool.get(pool.size - 1 - level) else " ")
   })
 
-  var expected = List<Text>()
-  for word in Saying.parse(typed_from(pieces)).words {
+  var expected = List<Word>()
+  for word in quote.words.filter(word => not shown.has(word)) {
     places = word.places()
     has_no_choice = places.all(at => {
       starters.has(at) or pools[at % width].all(letter => letter == grid[at])
@@ -80,9 +91,10 @@ test "the words given away are those with no choice, and those in a line of the 
     is_in_one_row = places.all(at => at / width == places[0] / width)
     is_in_a_line = lines.any(line => places.all(at => line[at % width] == grid[at]))
     if has_no_choice or (places.size >= 3 and is_in_one_row and is_in_a_line) {
-      expected.push(word.text())
+      expected.push(word)
     }
   }
 
-  expect given_away(typed_from(pieces), width, starters) == expected
+  puzzle = started(Puzzle.showing(quote, shown, width), starters)
+  expect quote.words.filter(word => is_given_away(puzzle, word)) == expected
 }

@@ -1,6 +1,6 @@
 // What the tests of several modules share.
 import ./puzzle { Puzzle, Width }
-import ./saying { Saying, Square }
+import ./saying { Saying, Square, Word }
 
 pub fn puzzle_of(typed: Str, width: Width) -> Puzzle { Puzzle(Saying.parse(typed).squares, width) }
 
@@ -67,6 +67,11 @@ pub fn shown_from(pieces: [Piece]) -> List<Text> {
 pub fn starters_from(grid: [Text], given: u32) -> List<Size> {
   places: List<Size> = List.filled_by(grid.size, at => at)
   places.filter(at => alphabet.has(grid[at]) and ((given >> (at % 32)) & 1) == 1)
+}
+
+// Returns some of the saying's words, chosen by the bits of `given`.
+pub fn words_from(quote: Saying, given: u32) -> List<Word> {
+  quote.words.filter(word => ((given >> (word.start % 32)) & 1) == 1)
 }
 
 pub fn started(bare: Puzzle, places: [Size]) -> Puzzle {
@@ -200,7 +205,7 @@ pub fn visible(marks: Str) -> Text { marks.replace("\u{200d}", "") }
 
 fn shown(square: Square) -> Text {
   match square {
-    :blank(letter) | :starter(letter) => letter
+    :blank(letter) | :starter(letter) | :shown(letter) => letter
     :mark(mark) => visible(mark)
     :gap => " "
   }

@@ -70,6 +70,12 @@ test "the grid shows starters and punctuation in place, and hides the other lett
   expect drawn_pools(svg).map(pool => pool.join("")) == ["AD", "OOR", "N", "", "DT", "E"]
 }
 
+test "a shown word is drawn as starters are" {
+  quote = Saying.parse("Don't go, dear!")
+  expect draw(Puzzle.showing(quote, [quote.words[0]], 6), "", "")
+    == draw(started(Puzzle(quote.squares, 6), [0, 1, 2, 4]), "", "")
+}
+
 test "any puzzle is drawn as it is" (pieces: ManyPieces, width: PageWidth, given: u32) {
   typed = typed_from(pieces)
   quote = Saying.parse(typed)

@@ -1,6 +1,6 @@
 // Wraps a saying's squares across a grid, and pools the letters that each column is missing.
 import unicode
-import ./saying { Saying, Square }
+import ./saying { Saying, Square, Word }
 
 pub type Width = Int where it >= 1
 
@@ -43,7 +43,8 @@ pub spec fn times_missing(squares: [Square], width: Width, column: Int, letter: 
 // True if the solved grid has the saying's letters, punctuation and spaces, square for square.
 pub spec fn Puzzle.solves_to(self, quote: Saying) -> Bool {
   @squares.size == quote.squares.size and every at, square in @squares {
-    quote.squares[at] == if square is :starter(letter) { :blank(letter) } else { square }
+    quote.squares[at]
+      == if square is :starter(letter) | :shown(letter) { :blank(letter) } else { square }
   }
 }
 
@@ -62,7 +63,14 @@ pub spec fn Puzzle.is_filled_as(self, grid: [Square]) -> Bool {
 }
 
 pub spec fn Puzzle.shows(self, starters: Set<Size>) -> Bool {
-  every place in starters { @squares.get(place) is some(:starter(_)) }
+  every place in starters { @squares.get(place) is some(:starter(_) | :shown(_)) }
+}
+
+// True if the shown squares are just the letters of these words.
+pub spec fn Puzzle.shows_just(self, words: [Word]) -> Bool {
+  every at, square in @squares {
+    (square is :shown(_)) == words.any(word => word.letter_places().has(at))
+  }
 }
 
 pub fn Puzzle.new(take squares: List<Square>, width: Width) -> Puzzle {
@@ -71,6 +79,23 @@ pub fn Puzzle.new(take squares: List<Square>, width: Width) -> Puzzle {
   var pools = List<List<Text>>()
   for column in 0..width { pools.push(pool_of(squares, width, column)) }
   Puzzle { squares, width, pools }
+}
+
+// Returns the saying's puzzle with these of its words filled in, and no starters yet.
+pub fn Puzzle.showing(quote: Saying, shown: [Word], width: Width) -> Puzzle {
+  claim result.solves_to(quote) and result.width == width
+  claim result.shows_just(shown)
+  claim every square in result.squares { square is not :starter(_) }
+
+  var squares = copy quote.squares
+  for word in shown {
+    for place in word.places() {
+      :blank(letter) = quote.squares[place] else panic("a shown word has to be the saying's")
+      squares[place] = :shown(letter)
+    }
+  }
+
+  Puzzle(squares, width)
 }
 
 // Returns the same puzzle with one more letter filled in, and taken out of its pool.

@@ -1,5 +1,6 @@
 import ./helpers {
   ManyPieces, PageWidth, pools_from, puzzle_of, shown_from, started, starters_from, typed_from,
+  words_from,
 }
 
 fn pool_texts(puzzle: Puzzle) -> List<Text> { puzzle.pools.map(pool => pool.join("")) }
@@ -44,4 +45,11 @@ test "pools match the text's columns" (pieces: ManyPieces, width: PageWidth, giv
   starters = starters_from(grid, each(0, given))
   expect started(puzzle_of(typed_from(pieces), width), starters).pools
     == pools_from(grid, width, starters)
+}
+
+test "shown words leave their pools" (pieces: ManyPieces, width: PageWidth, picked: u32) {
+  quote = Saying.parse(typed_from(pieces))
+  shown = words_from(quote, picked)
+  expect Puzzle.showing(quote, shown, width).pools
+    == pools_from(shown_from(pieces), width, shown.flat_map(word => word.places()))
 }

@@ -5,6 +5,7 @@ import unicode
 pub type Square =
   | blank(Text)    // a letter for the reader to drop in
   | starter(Text)  // a letter that's already filled in
+  | shown(Text)    // a letter of a word that the maker chose to show
   | mark(Text)     // punctuation, a digit or a symbol, which is printed in place
   | gap            // a dark square between words
 
@@ -196,7 +197,7 @@ fn is_invisible(piece: Str) -> Bool { piece.chars.all(c => unicode.is_default_ig
 
 // No letter is filled in yet, and none could be taken for an apostrophe.
 pub spec fn is_bare(square: Square) -> Bool {
-  square is not :starter(_) and square != :blank(apostrophe)
+  square is not :starter(_) | :shown(_) and square != :blank(apostrophe)
 }
 
 pub spec fn has_letter(squares: [Square], at: Int) -> Bool {
@@ -221,7 +222,7 @@ pub spec fn is_in_word(squares: [Square], at: Int) -> Bool {
 // How a square that's part of a word is spelled.
 pub spec fn piece_of(square: Square) -> Text {
   match square {
-    :blank(letter) | :starter(letter) => letter
+    :blank(letter) | :starter(letter) | :shown(letter) => letter
     :mark(_) | :gap => apostrophe
   }
 }
