@@ -123,7 +123,7 @@ fn run(options: Options) {
     any read_lexicon(said, _) returned known {
       any widths.to_compare(_, _, _) returned compared {
         compared.has(drawn.width) and every width in compared {
-          other = widths.try_width(said, known, width).puzzle
+          other = widths.try_width(said, [], known, width).puzzle
           giveaways.exposure(drawn, said.words) <= giveaways.exposure(other, said.words)
         }
       }
@@ -151,7 +151,7 @@ fn run(options: Options) {
     )
   }
 
-  trials = cores.map(choices, width => widths.try_width(quote, lexicon, width))
+  trials = cores.map(choices, width => widths.try_width(quote, [], lexicon, width))
   best = widths.best(trials)
   proof readings.saying_is_a_solution(quote, lexicon, trials[best].puzzle)
   svg = picture.draw(trials[best].puzzle, title, quote.text)

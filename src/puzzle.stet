@@ -110,6 +110,18 @@ pub fn Puzzle.with_starter(self, place: Size) -> Puzzle {
   Puzzle(squares, @width)
 }
 
+// Returns the positions of the shown words' letters.
+pub fn Puzzle.shown_places(self) -> Set<Size> {
+  claim every place in result { @squares.get(place) is some(:shown(_)) }
+
+  var places = Set<Size>()
+  for at, square in @squares {
+    if square is :shown(_) { _ = places.add(at) }
+  }
+
+  places
+}
+
 pub fn Puzzle.rows(self) -> Size { @squares.size.ceil_div(@width) }
 
 // The last row is filled out with dark squares.

@@ -11,7 +11,7 @@ test "each line of the report is a fact about the puzzle that was made" (
   quote = Saying.parse(typed_from(pieces))
   listed = word_list_without(omitted)
   lexicon = Lexicon(quote, listed.join("\n"))
-  trial = widths.try_width(quote, lexicon, width)
+  trial = widths.try_width(quote, [], lexicon, width)
 
   grid = shown_from(pieces)
   rows = grid.size.ceil_div(width).with_noun("row", "rows")

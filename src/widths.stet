@@ -3,7 +3,7 @@ import ./giveaways
 import ./lexicon { Lexicon }
 import ./puzzle { Puzzle, Width }
 import ./readings { Limits, Rivals, Solver }
-import ./saying { Saying }
+import ./saying { Saying, Word }
 import ./starters
 
 // Fewer rows leave the reader little to choose from, and more make a slog.
@@ -23,7 +23,7 @@ const limits = Limits { readings: 1000, steps: 2_000_000 }
 // The finished puzzle for one width, and how good it is.
 pub data Trial {
   puzzle: Puzzle,
-  // The competing readings that there were before any starters.
+  // The competing readings that there were with the shown words in, before any starters.
   rivals: Rivals,
   starters: Size,
   free_letters: Size,
@@ -43,9 +43,10 @@ pub fn to_compare(square_count: Width, at_least: Width?, at_most: Width?) -> Lis
   widths
 }
 
-pub fn try_width(quote: Saying, lexicon: Lexicon, width: Width) -> Trial {
-  // Filling in starters doesn't change the saying.
+pub fn try_width(quote: Saying, shown: [Word], lexicon: Lexicon, width: Width) -> Trial {
+  // Filling in letters doesn't change the saying.
   claim result.puzzle.solves_to(quote) and result.puzzle.width == width
+  claim result.puzzle.shows_just(shown)
 
   // A reader who fills the grid with listed words can only arrive at the saying.
   claim readings.has_one_solution(result.puzzle, quote, lexicon)
@@ -60,8 +61,9 @@ pub fn try_width(quote: Saying, lexicon: Lexicon, width: Width) -> Trial {
   claim result.starters == result.puzzle.squares.count(square => square is :starter(_))
 
   solver = Solver(quote, lexicon, width)
-  var puzzle = Puzzle(quote.squares, width)
-  places = starters.choose(puzzle, quote.words, solver, limits)
+  bare = Puzzle.showing(quote, shown, width)
+  places = starters.choose(bare, quote.words, solver, limits)
+  var puzzle = copy bare
   for done, place in places.keys() {
     invariant puzzle.solves_to(quote) and puzzle.width == width
     invariant puzzle.squares.count(square => square is :starter(_)) == done
@@ -72,11 +74,17 @@ pub fn try_width(quote: Saying, lexicon: Lexicon, width: Width) -> Trial {
     puzzle = puzzle.with_starter(place)
   }
 
-  proof readings.one_reading_is_one_solution(solver, quote, lexicon, puzzle, places)
+  proof readings.one_reading_is_one_solution(
+    solver,
+    quote,
+    lexicon,
+    puzzle,
+    places.union(bare.shown_places()),
+  )
   prove every word in quote.words { word.spelling.first() != saying.apostrophe }
   given_away = quote.words.filter(word => giveaways.is_given_away(puzzle, word))
   Trial {
-    rivals: solver.rivals(Set(), limits),
+    rivals: solver.rivals(bare.shown_places(), limits),
     starters: places.size,
     free_letters: giveaways.free_letter_count(puzzle),
     given_away: given_away.map(word => word.text()),

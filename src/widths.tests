@@ -1,4 +1,6 @@
-import ./helpers { Pieces, other_readings, puzzle_of, typed_from, word_list_without }
+import ./helpers {
+  Pieces, SmallWidth, other_readings, puzzle_of, started, typed_from, word_list_without, words_from,
+}
 
 fn ends(widths: [Width]) -> (Int?, Int?) { (widths.first(), widths.last()) }
 
@@ -57,7 +59,7 @@ test "a count that was cut short doesn't pass for a low one" {
 test "a width that gives away a word loses, even to one that needs a starter" {
   quote = Saying.parse("cat dog")
   lexicon = Lexicon(quote, "cat dog")
-  trials: List<Trial> = [try_width(quote, lexicon, 7), try_width(quote, lexicon, 4)]
+  trials: List<Trial> = [try_width(quote, [], lexicon, 7), try_width(quote, [], lexicon, 4)]
   expect trials.map(each => (each.starters, each.given_away)) == [(0, ["CAT", "DOG"]), (1, [])]
   expect best(trials) == 1
 }
@@ -70,10 +72,43 @@ test "every width's puzzle holds the saying, and has no other reading" (
   listed = word_list_without(omitted)
   lexicon = Lexicon(quote, listed.join("\n"))
   for width in to_compare(quote.squares.size, none, none) {
-    puzzle = try_width(quote, lexicon, width).puzzle
+    puzzle = try_width(quote, [], lexicon, width).puzzle
     solved =
       puzzle.squares.map(square => if square is :starter(letter) { :blank(letter) } else { square })
     expect quote.squares == solved
     expect other_readings(puzzle, listed) == []
+  }
+}
+
+test "a shown word can settle the puzzle, and isn't counted against it" {
+  quote = Saying.parse("cat dog")
+  lexicon = Lexicon(quote, "cot dag")
+  expect try_width(quote, [], lexicon, 4).starters == 2
+
+  made = try_width(quote, [quote.words[0]], lexicon, 4)
+  expect (made.rivals.count, made.starters, made.free_letters) == (0, 0, 3)
+  expect made.given_away == ["DOG"]
+}
+
+test "readings and starters are those of the puzzle that has the shown words" (
+  pieces: Pieces,
+  width: SmallWidth,
+  omitted: u64,
+  picked: u32,
+) {
+  quote = Saying.parse(typed_from(pieces))
+  shown = words_from(quote, picked)
+  listed = word_list_without(omitted)
+  made = try_width(quote, shown, Lexicon(quote, listed.join("\n")), width)
+
+  bare = Puzzle.showing(quote, shown, width)
+  expect made.rivals.count == other_readings(bare, listed, enough: limits.readings).size
+
+  places: List<Size> = List.filled_by(quote.squares.size, at => at)
+  chosen = places.filter(at => made.puzzle.squares[at] is :starter(_))
+  expect made.puzzle == started(bare, chosen) and made.starters == chosen.size
+  expect other_readings(made.puzzle, listed) == []
+  for dropped in chosen {
+    expect other_readings(started(bare, chosen.filter(at => at != dropped)), listed) != []
   }
 }
