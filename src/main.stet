@@ -9,7 +9,8 @@ import ./lexicon { Lexicon }
 import ./picture
 import ./puzzle { Width }
 import ./readings
-import ./saying { Saying }
+import ./saying { Saying, Word }
+import ./shown_words
 import ./summary
 import ./widths
 
@@ -20,6 +21,7 @@ data Options {
   width: Width?,  // use this many columns, and compare no others
   min_width: Width?,  // the narrowest grid to compare
   max_width: Width?,  // the widest grid to compare
+  show: Text?,  // fill in these words of the saying
   compare: Bool,  // show how each width did, on standard error
   title: Text = "Letters Fallen From a Saying",  // the heading above the puzzle
   out: cli.File?,  // save the SVG here, and don't print it
@@ -35,6 +37,7 @@ Options is cli.Cli {
   width as "--width N",
   min_width as "--min-width N",
   max_width as "--max-width N",
+  show as "--show WORDS",
   out as "-o --out FILE"
 }
 
@@ -47,7 +50,7 @@ fn read_saying(given: Text?) -> Saying {
   Saying.parse(typed) catch e {
     fail Failure.bad_saying(match e {
       :no_letters => "the saying has no letters"
-      :unprintable(c) => unprintable_message("saying", c)
+      :unprintable(c) => unprintable_message("the saying", c)
       :too_long(count) => {
         "the saying is too long: it has {count} squares, and the limit is {saying.max_squares}"
       }
@@ -59,18 +62,31 @@ fn read_input() -> List<u8> {
   io.read_stdin() catch e { fail Failure.bad_input("{e}") }
 }
 
-fn read_title(argument: Str) -> Text {
+// `what` is how a message refers to the argument.
+fn read_printable(what: Str, argument: Str) -> Text {
   bytes = system.raw_name_bytes(argument)
-  title = bytes.into_text() else fail Failure.bad_input("the title isn't UTF-8")
-  if saying.first_unprintable(title) is some(c) {
-    fail Failure.bad_input(unprintable_message("title", c))
+  text = bytes.into_text() else fail Failure.bad_input("{what} isn't UTF-8")
+  if saying.first_unprintable(text) is some(c) {
+    fail Failure.bad_input(unprintable_message(what, c))
   }
 
-  title
+  text
+}
+
+fn read_shown(quote: Saying, given: Text?) -> List<Word> {
+  argument = given else return []
+  typed = read_printable("--show", argument)
+  shown_words.find(quote, typed) catch e {
+    fail Failure.bad_input(match e {
+      :no_words => "--show has no words"
+      :not_in_saying(missing) => "--show asks for what isn't in the saying: {missing.join(" ")}"
+      :every_word => "--show would fill in every word of the saying"
+    })
+  }
 }
 
 fn unprintable_message(what: Str, c: Char) -> Text {
-  "the {what} has a character that can't be printed: U+{Int(c).hex(4)}"
+  "{what} has a character that can't be printed: U+{Int(c).hex(4)}"
 }
 
 fn read_lexicon(quote: Saying, path: Path) -> Lexicon {
@@ -122,9 +138,11 @@ fn run(options: Options) {
   claim before picture.draw(drawn, _, _) {
     any read_lexicon(said, _) returned known {
       any widths.to_compare(_, _, _) returned compared {
-        compared.has(drawn.width) and every width in compared {
-          other = widths.try_width(said, [], known, width).puzzle
-          giveaways.exposure(drawn, said.words) <= giveaways.exposure(other, said.words)
+        any read_shown(_, _) returned asked {
+          compared.has(drawn.width) and every width in compared {
+            other = widths.try_width(said, asked, known, width).puzzle
+            giveaways.exposure(drawn, said.words) <= giveaways.exposure(other, said.words)
+          }
         }
       }
     }
@@ -136,8 +154,9 @@ fn run(options: Options) {
   claim never uses Stdout except [io.save_or_print]
 
   if options.out is some(out) { protect_word_list(options.words.path(), out.path()) }
-  title = read_title(options.title)
+  title = read_printable("the title", options.title)
   quote = read_saying(options.saying)
+  shown = read_shown(quote, options.show)
   lexicon = read_lexicon(quote, options.words.path())
 
   choices = widths.to_compare(
@@ -151,7 +170,7 @@ fn run(options: Options) {
     )
   }
 
-  trials = cores.map(choices, width => widths.try_width(quote, [], lexicon, width))
+  trials = cores.map(choices, width => widths.try_width(quote, shown, lexicon, width))
   best = widths.best(trials)
   proof readings.saying_is_a_solution(quote, lexicon, trials[best].puzzle)
   svg = picture.draw(trials[best].puzzle, title, quote.text)
@@ -160,7 +179,10 @@ fn run(options: Options) {
   }
 
   if options.compare { io.print_error(summary.comparison(trials, best)) }
-  io.print_error(summary.of_choice(trials[best], lexicon.unlisted))
+  io.print_error(summary.of_choice(trials[best], lexicon.unlisted, shown))
+  if options.show is not none {
+    io.print_error(summary.filled_in(trials[best].puzzle, quote.words))
+  }
 }
 
 // Prints the message on standard error, with any control characters escaped, and returns the code.

@@ -248,3 +248,70 @@ test "words that are given away are only said to be so in this puzzle" with scen
     }
   })
 }
+
+// Returns the report of a run that succeeds.
+fn report_of(arguments: Str, listed: Str) -> List<Text> {
+  write_file("words", listed)
+  made = run_command("{arguments} -w words -o p.svg")
+  expect made.exit_code == 0 and made.stdout == ""
+  made.stderr.lines().map(line => Text(line))
+}
+
+const scissors_words = "never\nlend\nyour\ngood\nscissors\n"
+
+test "shown words are filled in, and aren't reported as given away or unlisted" with scenarios {
+  with_tool(() => {
+    expect report_of("'Never lend Zelda your good scissors.' --show zelda", scissors_words) == [
+      "Width 6, 6 rows. Competing readings: 0. Starter letters: 0.",
+      "Filled in: _____ ____ ZELDA ____ ____ ________",
+    ]
+    expect report_of("\"You won't, dear.\" --width 7 --show WON‘T", dear_words) == [
+      "Width 7, 3 rows. Competing readings: 0. Starter letters: 0.",
+      "This puzzle gives away: YOU",
+      "Filled in: ___ WON'T ____",
+    ]
+
+    cake = "\"Mary-Jane takes Mary's cake to Mary.\""
+    expect report_of("{cake} --width 16 --show mary-jane", "takes\ncake\nto\n") == [
+      "Width 16, 3 rows. Competing readings: 0. Starter letters: 0.",
+      "This puzzle gives away: MARY'S",
+      "Not in the word list: MARY'S",
+      "Filled in: MARY JANE _____ ____'_ ____ __ MARY",
+    ]
+  })
+}
+
+test "widths are compared with the shown words in" with scenarios {
+  with_tool(() => {
+    write_file("words", scissors_words)
+    command = "'Never lend Zelda your good scissors.' -w words --min-width 8 --max-width 9"
+    expect run_command("{command} --show zelda --compare").stderr.lines()[..3] == [
+      "width  rows  competing  starters  free letters  words given away",
+      "    8     5          1         1             2  -",
+      "  * 9     4          0         0             2  -",
+    ]
+    expect run_command("{command} --show good --compare").stderr.lines()[1]
+      == "    8     5          0         0             0  -"
+  })
+}
+
+test "words that can't be shown are refused" with scenarios {
+  with_tool(() => {
+    expect_refused(
+      "\"Never borrow Zelda's good scissors.\" --show 'good Zelda' -w words",
+      refusal(2, "--show asks for what isn't in the saying: ZELDA"),
+    )
+
+    show = "'Waste not, want not.' -w words --show"
+    expect_refused(
+      "{show} 'want, not, waste'",
+      refusal(2, "--show would fill in every word of the saying"),
+    )
+    expect_refused("{show} ''", refusal(2, "--show has no words"))
+    expect_refused(
+      "{show} 'not\u{7}'",
+      refusal(2, "--show has a character that can't be printed: U+0007"),
+    )
+    expect_refused("{show} not{stray_byte}", refusal(2, "--show isn't UTF-8"))
+  })
+}

@@ -1,9 +1,11 @@
 // Tells the puzzle's maker how the widths compared, and what was chosen.
 import unicode
+import ./puzzle { Puzzle }
 import ./readings { Rivals }
+import ./saying { Word }
 import ./widths { Trial }
 
-pub fn of_choice(chosen: Trial, unlisted: [Text]) -> Text {
+pub fn of_choice(chosen: Trial, unlisted: [Text], shown: [Word]) -> Text {
   var lines: List<Text> = [
     "Width {chosen.puzzle.width}, {chosen.puzzle.rows().with_noun("row", "rows")}. "
       + "Competing readings: {count_text(chosen.rivals)}. Starter letters: {chosen.starters}.",
@@ -12,8 +14,22 @@ pub fn of_choice(chosen: Trial, unlisted: [Text]) -> Text {
     lines.push("This puzzle gives away: {chosen.given_away.join(" ")}")
   }
 
-  if not unlisted.is_empty() { lines.push("Not in the word list: {unlisted.join(" ")}") }
+  unknown = unlisted.filter(text => not shown.any(word => word.text() == text))
+  if not unknown.is_empty() { lines.push("Not in the word list: {unknown.join(" ")}") }
   lines.join("\n")
+}
+
+pub fn filled_in(puzzle: Puzzle, words: [Word]) -> Text {
+  "Filled in: {words.map(word => as_printed(puzzle, word)).join(" ")}"
+}
+
+fn as_printed(puzzle: Puzzle, word: Word) -> Text {
+  var printed = ""
+  for offset, piece in word.spelling {
+    printed.add(if puzzle.squares[word.start + offset] is :blank(_) { "_" } else { piece })
+  }
+
+  printed
 }
 
 // A star marks the chosen width.

@@ -1,4 +1,6 @@
-import ./helpers { Pieces, SmallWidth, plain_words, shown_from, typed_from, word_list_without }
+import ./helpers {
+  Pieces, SmallWidth, plain_words, shown_from, typed_from, word_list_without, words_from,
+}
 import ./lexicon { Lexicon }
 import ./saying { Saying }
 
@@ -7,11 +9,13 @@ test "each line of the report is a fact about the puzzle that was made" (
   pieces: Pieces,
   width: SmallWidth,
   omitted: u64,
+  picked: u32,
 ) {
   quote = Saying.parse(typed_from(pieces))
+  shown = words_from(quote, each(0, picked))
   listed = word_list_without(omitted)
   lexicon = Lexicon(quote, listed.join("\n"))
-  trial = widths.try_width(quote, [], lexicon, width)
+  trial = widths.try_width(quote, shown, lexicon, width)
 
   grid = shown_from(pieces)
   rows = grid.size.ceil_div(width).with_noun("row", "rows")
@@ -23,7 +27,8 @@ test "each line of the report is a fact about the puzzle that was made" (
     facts.push("This puzzle gives away: {trial.given_away.join(" ")}")
   }
 
-  unlisted = Set.of(plain_words(grid).filter(word => not listed.has(word))).keys()
+  known = listed + shown.map(word => word.text())
+  unlisted = Set.of(plain_words(grid).filter(word => not known.has(word))).keys()
   if not unlisted.is_empty() { facts.push("Not in the word list: {unlisted.join(" ")}") }
-  expect of_choice(trial, lexicon.unlisted) == facts.join("\n")
+  expect of_choice(trial, lexicon.unlisted, shown) == facts.join("\n")
 }
