@@ -35,6 +35,10 @@ pub fn given_away_count(puzzle: Puzzle, words: [Word]) -> Size {
   words.count(word => is_given_away(puzzle, word))
 }
 
+pub fn given_away_words(puzzle: Puzzle, words: [Word]) -> List<Text> {
+  words.filter(word => is_given_away(puzzle, word)).map(word => word.text())
+}
+
 pub fn is_given_away(puzzle: Puzzle, word: Word) -> Bool {
   claim if word.spelling.first() != saying.apostrophe { result == is_exposed(puzzle, word) }
 

@@ -7,7 +7,7 @@ import ./saying { Saying }
 
 fn given_away(typed: Str, width: Width, starters: [Size] = []) -> List<Text> {
   puzzle = started(puzzle_of(typed, width), starters)
-  Saying.parse(typed).words.filter(word => is_given_away(puzzle, word)).map(word => word.text())
+  given_away_words(puzzle, Saying.parse(typed).words)
 }
 
 test "a single row gives everything away" {

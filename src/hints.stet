@@ -1,4 +1,4 @@
-// Fills in more letters of a finished puzzle, to make it easier without giving away a word.
+// Fills in more letters of a puzzle, to make it easier without giving away a word.
 import ./giveaways
 import ./puzzle { Puzzle }
 import ./saying { Word }

@@ -5,6 +5,7 @@ import io
 import system
 import unicode
 import ./giveaways
+import ./hints
 import ./lexicon { Lexicon }
 import ./picture
 import ./puzzle { Width }
@@ -22,6 +23,7 @@ data Options {
   min_width: Width?,  // the narrowest grid to compare
   max_width: Width?,  // the widest grid to compare
   show: Text?,  // fill in these words of the saying
+  hints: hints.Count?,  // fill in up to this many more letters, without giving away a word
   compare: Bool,  // show how each width did, on standard error
   title: Text = "Letters Fallen From a Saying",  // the heading above the puzzle
   out: cli.File?,  // save the SVG here, and don't print it
@@ -38,6 +40,7 @@ Options is cli.Cli {
   min_width as "--min-width N",
   max_width as "--max-width N",
   show as "--show WORDS",
+  hints as "--hints N",
   out as "-o --out FILE"
 }
 
@@ -172,16 +175,19 @@ fn run(options: Options) {
 
   trials = cores.map(choices, width => widths.try_width(quote, shown, lexicon, width))
   best = widths.best(trials)
-  proof readings.saying_is_a_solution(quote, lexicon, trials[best].puzzle)
-  svg = picture.draw(trials[best].puzzle, title, quote.text)
+  hinted = hints.add(trials[best].puzzle, quote.words, options.hints else 0)
+  proof readings.saying_is_a_solution(quote, lexicon, hinted.puzzle)
+  svg = picture.draw(hinted.puzzle, title, quote.text)
   io.save_or_print(options.out?.path(), add => add(svg)) catch e {
     fail Failure.write_failed("the puzzle couldn't be written: {e}")
   }
 
   if options.compare { io.print_error(summary.comparison(trials, best)) }
-  io.print_error(summary.of_choice(trials[best], lexicon.unlisted, shown))
-  if options.show is not none {
-    io.print_error(summary.filled_in(trials[best].puzzle, quote.words))
+  given_away = giveaways.given_away_words(hinted.puzzle, quote.words)
+  io.print_error(summary.of_choice(trials[best], given_away, lexicon.unlisted, shown))
+  if options.hints is some(wanted) { io.print_error("Hints: {hinted.placed} of {wanted}.") }
+  if options.show is not none or options.hints is not none {
+    io.print_error(summary.filled_in(hinted.puzzle, quote.words))
   }
 }
 

@@ -315,3 +315,69 @@ test "words that can't be shown are refused" with scenarios {
     expect_refused("{show} not{stray_byte}", refusal(2, "--show isn't UTF-8"))
   })
 }
+
+test "hints are placed until there are enough, or no square can take one" with scenarios {
+  with_tool(() => {
+    stitch_words = "a\nstitch\nin\ntime\nsaves\nnine\n"
+    expect report_of("'A stitch in time saves nine.' --hints 3", stitch_words) == [
+      "Width 8, 4 rows. Competing readings: 0. Starter letters: 0.",
+      "Hints: 3 of 3.",
+      "Filled in: _ S_____ __ T___ S____ ____",
+    ]
+    expect report_of("\"You won't, dear.\" --width 7 --hints 9", dear_words) == [
+      "Width 7, 3 rows. Competing readings: 1. Starter letters: 1.",
+      "Hints: 2 of 9.",
+      "Filled in: Y__ W__'_ _E__",
+    ]
+
+    scissors = "'Never lend Zelda your good scissors.'"
+    expect report_of("{scissors} --show Zelda --hints 6", scissors_words) == [
+      "Width 6, 6 rows. Competing readings: 0. Starter letters: 0.",
+      "Hints: 6 of 6.",
+      "Filled in: N____ L___ ZELDA Y___ G___ SC______",
+    ]
+  })
+}
+
+test "the number of hints is a whole number from 0 up" with scenarios {
+  with_tool(() => {
+    plain = run_command("'cat dog' -w words --width 4")
+    expect run_command("'cat dog' -w words --width 4 --hints 0")
+      == CommandResult { ..plain, stderr: plain.stderr + "Hints: 0 of 0.\nFilled in: CA_ ___\n" }
+    expect run_command("Hi -w words --hints {Int.max_value()}").exit_code == 0
+    for wrong in ["-1", "1.5", "some"] {
+      refused = run_command("Hi -w words --hints {wrong}")
+      expect refused.exit_code == 2 and refused.stderr.contains("--hints")
+    }
+  })
+}
+
+test "the report names the words that are given away after the hints" with scenarios {
+  with_tool(() => {
+    // The pools read CAT over DOZY, until the hint takes out the D, and the C falls into its place.
+    expect report_of("'cat dozy' --width 4 --hints 1 --compare", "cat\ndozy\n")[1..] == [
+      "  * 4     2          0         0             1  CAT DOZY",
+      "",
+      "Width 4, 2 rows. Competing readings: 0. Starter letters: 0.",
+      "Hints: 1 of 1.",
+      "Filled in: ___ D___",
+    ]
+  })
+}
+
+test "hints change neither the comparison nor the report's first line" (
+  pieces: Pieces,
+  omitted: u64,
+  wanted: u8,
+) with scenarios {
+  typed = "ab " + typed_from(pieces)
+  command = "-w words --compare " + each("", "--show ab")
+  with_tool(() => {
+    write_file("words", word_list_without(omitted).join("\n"))
+    plain = run_command(command, input: typed).stderr.lines()
+    hinted = run_command("{command} --hints {wanted}", input: typed).stderr.lines()
+    first_line =
+      plain.find_where(line => line.starts_with("Width ")) else panic("expected a report")
+    expect hinted[..first_line + 1] == plain[..first_line + 1]
+  })
+}

@@ -5,14 +5,14 @@ import ./readings { Rivals }
 import ./saying { Word }
 import ./widths { Trial }
 
-pub fn of_choice(chosen: Trial, unlisted: [Text], shown: [Word]) -> Text {
+// `given_away` is for the finished picture, where hints may have hidden words that the trial's gave
+// away.
+pub fn of_choice(chosen: Trial, given_away: [Text], unlisted: [Text], shown: [Word]) -> Text {
   var lines: List<Text> = [
     "Width {chosen.puzzle.width}, {chosen.puzzle.rows().with_noun("row", "rows")}. "
       + "Competing readings: {count_text(chosen.rivals)}. Starter letters: {chosen.starters}.",
   ]
-  if not chosen.given_away.is_empty() {
-    lines.push("This puzzle gives away: {chosen.given_away.join(" ")}")
-  }
+  if not given_away.is_empty() { lines.push("This puzzle gives away: {given_away.join(" ")}") }
 
   unknown = unlisted.filter(text => not shown.any(word => word.text() == text))
   if not unknown.is_empty() { lines.push("Not in the word list: {unknown.join(" ")}") }

@@ -30,5 +30,5 @@ test "each line of the report is a fact about the puzzle that was made" (
   known = listed + shown.map(word => word.text())
   unlisted = Set.of(plain_words(grid).filter(word => not known.has(word))).keys()
   if not unlisted.is_empty() { facts.push("Not in the word list: {unlisted.join(" ")}") }
-  expect of_choice(trial, lexicon.unlisted, shown) == facts.join("\n")
+  expect of_choice(trial, trial.given_away, lexicon.unlisted, shown) == facts.join("\n")
 }

@@ -20,7 +20,7 @@ const min_choices = 6
 // Readings multiply, so a long saying can have too many to count.
 const limits = Limits { readings: 1000, steps: 2_000_000 }
 
-// The finished puzzle for one width, and how good it is.
+// The puzzle for one width, before any hints, and how good it is.
 pub data Trial {
   puzzle: Puzzle,
   // The competing readings that there were with the shown words in, before any starters.
@@ -82,12 +82,11 @@ pub fn try_width(quote: Saying, shown: [Word], lexicon: Lexicon, width: Width) -
     places.union(bare.shown_places()),
   )
   prove every word in quote.words { word.spelling.first() != saying.apostrophe }
-  given_away = quote.words.filter(word => giveaways.is_given_away(puzzle, word))
   Trial {
     rivals: solver.rivals(bare.shown_places(), limits),
     starters: places.size,
     free_letters: giveaways.free_letter_count(puzzle),
-    given_away: given_away.map(word => word.text()),
+    given_away: giveaways.given_away_words(puzzle, quote.words),
     puzzle,
   }
 }
