@@ -36,6 +36,10 @@ pub fn given_away_count(puzzle: Puzzle, words: [Word]) -> Size {
 }
 
 pub fn given_away_words(puzzle: Puzzle, words: [Word]) -> List<Text> {
+  proved require every word in words { word.spelling.first() != saying.apostrophe }
+
+  claim result == words.filter(word => is_exposed(puzzle, word)).map(word => word.text())
+
   words.filter(word => is_given_away(puzzle, word)).map(word => word.text())
 }
 

@@ -10,19 +10,46 @@ pub data Hinted { puzzle: Puzzle, placed: Count }
 
 // Places hints one at a time, until there are as many as are wanted or no square can take one.
 pub fn add(unhinted: Puzzle, words: [Word], wanted: Count) -> Hinted {
-  hidden = words.filter(word => not giveaways.is_given_away(unhinted, word))
+  proved require every word in words { word.spelling.first() != saying.apostrophe }
+
+  // Hints only fill in letters, and no more than were asked for.
+  claim result.puzzle.builds_on(unhinted)
+  claim result.placed <= wanted
+    and starter_count(result.puzzle) == starter_count(unhinted) + result.placed
+  claim if wanted == 0 { result.puzzle == unhinted }
+
+  // A hint never gives away a word.
+  claim every word in words {
+    if giveaways.is_exposed(result.puzzle, word) { giveaways.is_exposed(unhinted, word) }
+  }
+
+  claim result.puzzle == after_hints(unhinted, words, wanted)
+
+  hidden = hidden_words(unhinted, words)
   var puzzle = copy unhinted, placed = 0
   while placed < wanted {
+    invariant puzzle.builds_on(unhinted) and 0 <= placed <= wanted
+    invariant starter_count(puzzle) == starter_count(unhinted) + placed
+    invariant every word in hidden { not giveaways.is_exposed(puzzle, word) }
+    invariant puzzle == after_hints(unhinted, words, placed)
+
     place = next_place(puzzle, words, hidden) else break
     puzzle = puzzle.with_starter(place)
     placed += 1
   }
 
+  proof stays_stopped(unhinted, words, placed, wanted)
   Hinted { puzzle, placed }
+}
+
+fn hidden_words(puzzle: Puzzle, words: [Word]) -> List<Word> {
+  words.filter(word => not giveaways.is_given_away(puzzle, word))
 }
 
 // The sort is stable, so of two words that tie, the earlier comes first.
 fn next_place(puzzle: Puzzle, words: [Word], hidden: [Word]) -> Size? {
+  claim if result is some(place) { can_take_hint(puzzle, place, hidden) }
+
   for word in words.sorted_by(word => priority(puzzle, word)) {
     for place in word.places() {
       if can_take_hint(puzzle, place, hidden) { return place }
@@ -44,4 +71,40 @@ fn can_take_hint(puzzle: Puzzle, place: Size, hidden: [Word]) -> Bool {
 
   hinted = puzzle.with_starter(place)
   not hidden.any(word => giveaways.is_given_away(hinted, word))
+}
+
+// The rest is only for claims and proofs.
+
+// The puzzle with one more hint has the same width, and every letter filled in that it had before.
+pub proof fn one_more_builds_on(unhinted: Puzzle, words: [Word], wanted: Count, more: Count) {
+  require more == wanted + 1
+  require every word in words { word.spelling.first() != saying.apostrophe }
+
+  claim if add(unhinted, words, wanted) returns before {
+    if add(unhinted, words, more) returns after { after.puzzle.builds_on(before.puzzle) }
+  }
+}
+
+spec fn starter_count(puzzle: Puzzle) -> Int {
+  puzzle.squares.count(square => square is :starter(_))
+}
+
+// Each hint is chosen without regard to how many are wanted.
+spec fn after_hints(unhinted: Puzzle, words: [Word], count: Int) -> Puzzle {
+  if count <= 0 { return unhinted }
+
+  fewer = after_hints(unhinted, words, count - 1)
+  place = next_place(fewer, words, hidden_words(unhinted, words)) else return fewer
+  fewer.with_starter(place)
+}
+
+proof fn stays_stopped(unhinted: Puzzle, words: [Word], placed: Int, wanted: Int) {
+  require 0 <= placed <= wanted
+  require placed == wanted
+    or after_hints(unhinted, words, placed + 1) == after_hints(unhinted, words, placed)
+  decreases wanted
+
+  claim after_hints(unhinted, words, wanted) == after_hints(unhinted, words, placed)
+
+  if wanted > placed { stays_stopped(unhinted, words, placed, wanted - 1) }
 }

@@ -77,6 +77,16 @@ fn read_printable(what: Str, argument: Str) -> Text {
 }
 
 fn read_shown(quote: Saying, given: Text?) -> List<Word> {
+  claim if succeeds {
+    if given is some(asked) {
+      any shown_words.find(said, text) returned found {
+        said == quote and text.bytes == system.raw_name_bytes(asked) and result == found
+      }
+    } else {
+      result.is_empty()
+    }
+  }
+
   argument = given else return []
   typed = read_printable("--show", argument)
   shown_words.find(quote, typed) catch e {
@@ -136,18 +146,41 @@ fn run(options: Options) {
     }
   }
 
-  // No width that was to be compared makes a puzzle that gives away fewer words, or as few words
-  // and fewer letters.
-  claim before picture.draw(drawn, _, _) {
+  // Before its hints, no width that was to be compared makes a puzzle that gives away fewer words,
+  // or as few words and fewer letters.
+  claim before hints.add(unhinted, _, _) {
     any read_lexicon(said, _) returned known {
       any widths.to_compare(_, _, _) returned compared {
         any read_shown(_, _) returned asked {
-          compared.has(drawn.width) and every width in compared {
+          compared.has(unhinted.width) and every width in compared {
             other = widths.try_width(said, asked, known, width).puzzle
-            giveaways.exposure(drawn, said.words) <= giveaways.exposure(other, said.words)
+            giveaways.exposure(unhinted, said.words) <= giveaways.exposure(other, said.words)
           }
         }
       }
+    }
+  }
+
+  // That's the puzzle that's drawn, apart from the hints that were asked for, which give away no
+  // word.
+  claim before picture.draw(drawn, _, _) {
+    any read_saying(_) returned said {
+      any hints.add(unhinted, _, wanted) returned made {
+        drawn == made.puzzle
+          and wanted == (options.hints else 0)
+          and drawn.builds_on(unhinted)
+          and (wanted > 0 or drawn == unhinted)
+          and every word in said.words {
+            if giveaways.is_exposed(drawn, word) { giveaways.is_exposed(unhinted, word) }
+          }
+      }
+    }
+  }
+
+  // The words that --show asks for are filled in, and no others are shown.
+  claim before picture.draw(drawn, _, _) {
+    any read_shown(said, given) returned asked {
+      given == options.show and drawn.solves_to(said) and drawn.shows_just(asked)
     }
   }
 
@@ -176,6 +209,7 @@ fn run(options: Options) {
   trials = cores.map(choices, width => widths.try_width(quote, shown, lexicon, width))
   best = widths.best(trials)
   hinted = hints.add(trials[best].puzzle, quote.words, options.hints else 0)
+  proof readings.filling_keeps_one_solution(quote, lexicon, trials[best].puzzle, hinted.puzzle)
   proof readings.saying_is_a_solution(quote, lexicon, hinted.puzzle)
   svg = picture.draw(hinted.puzzle, title, quote.text)
   io.save_or_print(options.out?.path(), add => add(svg)) catch e {

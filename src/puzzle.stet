@@ -66,6 +66,14 @@ pub spec fn Puzzle.shows(self, starters: Set<Size>) -> Bool {
   every place in starters { @squares.get(place) is some(:starter(_) | :shown(_)) }
 }
 
+// True if this is the other puzzle, with any number of its empty squares rightly filled in.
+pub spec fn Puzzle.builds_on(self, other: Puzzle) -> Bool {
+  @width == other.width and @squares.size == other.squares.size and every at, square in @squares {
+    square == other.squares[at]
+      or (square is :starter(letter) and other.squares[at] == :blank(letter))
+  }
+}
+
 // True if the shown squares are just the letters of these words.
 pub spec fn Puzzle.shows_just(self, words: [Word]) -> Bool {
   every at, square in @squares {

@@ -5,7 +5,27 @@ pub type ShowError = no_words | not_in_saying(List<Text>) | every_word
 
 // Returns each word of the saying that's among those that were typed.
 pub fn find(quote: Saying, typed: Str) -> List<Word> {
-  wanted = typed.words().list().flat_map(entry => saying.words_of(entry))
+  // Some words are left to solve.
+  claim if succeeds {
+    any word in quote.words { not result.has(word) }
+  }
+
+  // Just the words that were typed are shown, wherever they are, and the saying has them all.
+  claim if succeeds {
+    every word in result { quote.words.has(word) }
+  }
+
+  claim if succeeds {
+    every word in quote.words {
+      result.has(word) == typed_words(typed).any(asked => asked.spelling == word.spelling)
+    }
+  }
+
+  claim if succeeds {
+    every asked in typed_words(typed) { result.any(word => word.spelling == asked.spelling) }
+  }
+
+  wanted = typed_words(typed)
   if wanted.is_empty() { fail ShowError.no_words }
 
   missing = wanted.filter(word => not is_among(word, quote.words))
@@ -16,6 +36,11 @@ pub fn find(quote: Saying, typed: Str) -> List<Word> {
   shown = quote.words.filter(word => is_among(word, wanted))
   if shown.size == quote.words.size { fail ShowError.every_word }
   shown
+}
+
+// The word list is split in the same way.
+fn typed_words(typed: Str) -> List<Word> {
+  typed.words().list().flat_map(entry => saying.words_of(entry))
 }
 
 fn is_among(word: Word, words: [Word]) -> Bool {

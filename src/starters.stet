@@ -4,24 +4,22 @@ import ./puzzle { Puzzle }
 import ./readings { Limits, Solver }
 import ./saying { Word }
 
-// Returns the positions of the starters for a puzzle that has none yet, though it may have shown
-// words. Where a search runs out of steps, the letter is filled in to be safe, so tight limits cost
-// starters but never a second reading.
+// Given a puzzle with no starters yet, returns the positions of its shown letters and of the
+// starters that it needs. Where a search runs out of steps, the letter is filled in to be safe, so
+// tight limits cost starters but never a second reading.
 pub fn choose(bare: Puzzle, words: [Word], solver: Solver, limits: Limits) -> Set<Size> {
   require limits.readings > 0
 
   // A search that ran to its end found no other reading.
-  claim solver.rivals(result.union(bare.shown_places()), limits).is_ruled_out()
-  claim solver.has_one_reading(result.union(bare.shown_places()))
+  claim solver.rivals(result, limits).is_ruled_out()
+  claim solver.has_one_reading(result)
 
-  shown = bare.shown_places()
-  var puzzle = copy bare, chosen = Set<Size>()
+  var puzzle = copy bare, chosen = bare.shown_places()
   loop {
-    filled = (copy chosen).union(shown)
-    rivals = solver.rivals(filled, limits)
+    rivals = solver.rivals(chosen, limits)
     if rivals.is_ruled_out() { break }
 
-    weights = if rivals.count > 0 { rivals.disputes } else { solver.doubts(filled) }
+    weights = if rivals.count > 0 { rivals.disputes } else { solver.doubts(chosen) }
     place = most_useful(puzzle, words, weights)
     _ = chosen.add(place)
     puzzle = puzzle.with_starter(place)
@@ -29,8 +27,9 @@ pub fn choose(bare: Puzzle, words: [Word], solver: Solver, limits: Limits) -> Se
 
   // Later starters often do the work of earlier ones.
   for place in chosen.keys() {
+    if bare.squares[place] is :shown(_) { continue }
     others = chosen.difference(Set.of([place]))
-    if solver.rivals(others.union(shown), limits).is_ruled_out() { chosen = others }
+    if solver.rivals(others, limits).is_ruled_out() { chosen = others }
   }
 
   chosen

@@ -62,7 +62,9 @@ pub fn try_width(quote: Saying, shown: [Word], lexicon: Lexicon, width: Width) -
 
   solver = Solver(quote, lexicon, width)
   bare = Puzzle.showing(quote, shown, width)
-  places = starters.choose(bare, quote.words, solver, limits)
+  shown_places = bare.shown_places()
+  filled = starters.choose(bare, quote.words, solver, limits)
+  places = filled.difference(shown_places)
   var puzzle = copy bare
   for done, place in places.keys() {
     invariant puzzle.solves_to(quote) and puzzle.width == width
@@ -74,16 +76,10 @@ pub fn try_width(quote: Saying, shown: [Word], lexicon: Lexicon, width: Width) -
     puzzle = puzzle.with_starter(place)
   }
 
-  proof readings.one_reading_is_one_solution(
-    solver,
-    quote,
-    lexicon,
-    puzzle,
-    places.union(bare.shown_places()),
-  )
+  proof readings.one_reading_is_one_solution(solver, quote, lexicon, puzzle, filled)
   prove every word in quote.words { word.spelling.first() != saying.apostrophe }
   Trial {
-    rivals: solver.rivals(bare.shown_places(), limits),
+    rivals: solver.rivals(shown_places, limits),
     starters: places.size,
     free_letters: giveaways.free_letter_count(puzzle),
     given_away: giveaways.given_away_words(puzzle, quote.words),

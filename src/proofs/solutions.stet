@@ -325,6 +325,66 @@ pub proof fn one_reading_is_one_solution(
   }
 }
 
+// A solution of a puzzle with more letters filled in would be one of the first puzzle too.
+pub proof fn filling_keeps_one_solution(
+  quote: Saying,
+  lexicon: Lexicon,
+  first: Puzzle,
+  fuller: Puzzle,
+) {
+  require fuller.builds_on(first), has_one_solution(first, quote, lexicon)
+
+  claim has_one_solution(fuller, quote, lexicon)
+
+  prove every grid: List<Square> {
+    if is_solution(grid, fuller, quote, lexicon) { grid == fuller.squares }
+  } by {
+    spec dropped = as_dropped(grid, first, fuller)
+    prove every column in 0..first.width {
+      every letter: Text {
+        times_missing(dropped, first.width, column, letter) == first.pools[column].count_of(letter)
+      }
+    } by {
+      fills_cancel(grid, first, fuller, grid.size, column, letter)
+    }
+
+    prove every word in quote.words { spelled_in(dropped, word) == spelled_in(grid, word) }
+    prove is_solution(dropped, first, quote, lexicon)
+  }
+}
+
+// The grid as it would be if the reader had dropped in the letters that only `fuller` has filled
+// in.
+spec fn as_dropped(grid: [Square], first: Puzzle, fuller: Puzzle) -> [Square] {
+  range_list(0, grid.size).map(at => {
+    (if fuller.squares.get(at) is some(:blank(_)) { grid.get(at) } else { first.squares.get(at) })
+      else :gap
+  })
+}
+
+// Those letters add as much to a column of the grid as they do to its pool.
+proof fn fills_cancel(
+  grid: [Square],
+  first: Puzzle,
+  fuller: Puzzle,
+  size: Int,
+  column: Int,
+  letter: Text,
+) {
+  require fuller.builds_on(first), fuller.is_filled_as(grid), 0 <= size <= grid.size
+  decreases size
+
+  spec dropped = as_dropped(grid, first, fuller)
+  spec width = first.width
+  claim range_list(0, size).count(at => at % width == column and dropped[at] == :blank(letter))
+      - range_list(0, size).count(at => at % width == column and grid[at] == :blank(letter))
+    == range_list(0, size).count(at => at % width == column and first.squares[at] == :blank(letter))
+      - range_list(0, size)
+        .count(at => at % width == column and fuller.squares[at] == :blank(letter))
+
+  if size > 0 { fills_cancel(grid, first, fuller, size - 1, column, letter) }
+}
+
 // The puzzle can be solved, so `has_one_solution` isn't true for want of any.
 pub proof fn saying_is_a_solution(quote: Saying, lexicon: Lexicon, puzzle: Puzzle) {
   require puzzle.solves_to(quote), every word in quote.words { lexicon.covers(word.spelling) }
