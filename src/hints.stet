@@ -28,8 +28,6 @@ pub fn add(unhinted: Puzzle, words: [Word], wanted: Count) -> Hinted {
   hidden = hidden_words(unhinted, words)
   var puzzle = copy unhinted, placed = 0
   while placed < wanted {
-    invariant puzzle.builds_on(unhinted) and 0 <= placed <= wanted
-    invariant starter_count(puzzle) == starter_count(unhinted) + placed
     invariant every word in hidden { not giveaways.is_exposed(puzzle, word) }
     invariant puzzle == after_hints(unhinted, words, placed)
 

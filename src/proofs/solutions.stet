@@ -349,6 +349,8 @@ pub proof fn filling_keeps_one_solution(
     }
 
     prove every word in quote.words { spelled_in(dropped, word) == spelled_in(grid, word) }
+
+    // The first puzzle has only one solution, so this grid is the saying.
     prove is_solution(dropped, first, quote, lexicon)
   }
 }
