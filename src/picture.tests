@@ -1,9 +1,11 @@
 // These tests read the SVG back by where things are drawn, as a reader would.
 import ./helpers {
-  ManyPieces, PageWidth, alphabet, pools_from, puzzle_of, shown_from, started, starters_from,
-  typed_from, visible,
+  ManyPieces, PageWidth, alphabet, plain_words, pools_from, puzzle_of, shown_from, started,
+  starters_from, typed_from, visible, words_from,
 }
+import ./hints
 import ./saying { Saying }
+import ./summary
 
 fn between(text: Str, before: Str, after: Str) -> Text {
   rest = text.cut_text(before).1 else panic("expected {before} in {text}")
@@ -91,6 +93,27 @@ test "any puzzle is drawn as it is" (pieces: ManyPieces, width: PageWidth, given
   expect visible(drawn_grid(svg)) == expected.join("")
   expect drawn_pools(svg) == pools_from(grid, width, starters)
   expect drawn_answer(svg).join(" ") == typed.words().list().join(" ")
+}
+
+test "the picture has just the letters that the report says are filled in" (
+  pieces: ManyPieces,
+  width: PageWidth,
+  picked: u32,
+  wanted: u8,
+) {
+  quote = Saying.parse(typed_from(pieces))
+  bare = Puzzle.showing(quote, words_from(quote, picked), width)
+  hinted = hints.add(bare, quote.words, wanted).puzzle
+  svg = draw(hinted, "Title", quote.text)
+
+  // An empty square stands in a word as a letter does.
+  words = plain_words([visible(drawn_grid(svg)).replace("#", " ")])
+  expect summary.filled_in(hinted, quote.words) == "Filled in: {words.join(" ")}"
+
+  grid = shown_from(pieces)
+  places: List<Size> = List.filled_by(grid.size, at => at)
+  filled = places.filter(at => hinted.squares[at] is :starter(_) | :shown(_))
+  expect drawn_pools(svg) == pools_from(grid, width, filled)
 }
 
 test "a long answer is wrapped at its spaces, and is upside down below the grid" {

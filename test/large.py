@@ -3,6 +3,7 @@
 # back with a real XML parser.
 import os
 import random
+import re
 import subprocess
 import unicodedata
 import xml.etree.ElementTree as xml
@@ -44,33 +45,57 @@ with open("words") as words:
 assert (refused.returncode, refused.stdout) == (1, b""), refused.stderr
 assert f"it has {os.path.getsize('words') - 1} squares" in refused.stderr.decode()
 
-made = subprocess.run(
-    [os.environ["PROGRAM"], "--words", "words"], input=SAYING.encode(), capture_output=True
-)
-assert made.returncode == 0, made.stderr
-svg = xml.fromstring(made.stdout)
 
-assert " ".join(line.text for line in group(svg, "answer", "text")) == SAYING
+# Checks the picture, and returns its grid, with _ for each empty square, and the report.
+def make(*options):
+    made = subprocess.run(
+        [os.environ["PROGRAM"], *options], input=SAYING.encode(), capture_output=True
+    )
+    assert made.returncode == 0, made.stderr
+    svg = xml.fromstring(made.stdout)
 
-boxes = group(svg, "grid", "rect")
-labels = group(svg, "grid", "text")
-top_row = [box for box in boxes if box.get("y") == boxes[0].get("y")]
-assert len(SAYING) <= len(boxes) < len(SAYING) + len(top_row)
+    assert " ".join(line.text for line in group(svg, "answer", "text")) == SAYING
 
-missing = [[] for _ in top_row]
-starters = 0
-for at, (box, character) in enumerate(zip(boxes, SAYING.upper().ljust(len(boxes)))):
-    shown = "".join(label.text for label in labels if is_inside(label, box))
-    if character.isalpha() and shown == "":
-        missing[at % len(top_row)].append(character)
-    else:
-        assert shown == character.strip(), (at, shown, character)
-        starters += character.isalpha()
-    assert (box.get("fill") == "white") == character.isalpha(), at
+    boxes = group(svg, "grid", "rect")
+    labels = group(svg, "grid", "text")
+    top_row = [box for box in boxes if box.get("y") == boxes[0].get("y")]
+    assert len(SAYING) <= len(boxes) < len(SAYING) + len(top_row)
 
-assert starters > 0 and f"Starter letters: {starters}." in made.stderr.decode()
+    missing = [[] for _ in top_row]
+    grid = ""
+    for at, (box, character) in enumerate(zip(boxes, SAYING.upper().ljust(len(boxes)))):
+        shown = "".join(label.text for label in labels if is_inside(label, box))
+        if character.isalpha() and shown == "":
+            missing[at % len(top_row)].append(character)
+            grid += "_"
+        else:
+            assert shown == character.strip(), (at, shown, character)
+            grid += character
+        assert (box.get("fill") == "white") == character.isalpha(), at
 
-pooled = sorted(group(svg, "pools", "text"), key=lambda letter: int(letter.get("y")))
-for box, letters in zip(top_row, missing):
-    letters.sort(key=lambda letter: unicodedata.normalize("NFD", letter))
-    assert [letter.text for letter in pooled if is_over(letter, box)] == letters
+    pooled = sorted(group(svg, "pools", "text"), key=lambda letter: int(letter.get("y")))
+    for box, letters in zip(top_row, missing):
+        letters.sort(key=lambda letter: unicodedata.normalize("NFD", letter))
+        assert [letter.text for letter in pooled if is_over(letter, box)] == letters
+
+    return grid, made.stderr.decode()
+
+
+def letter_count(text):
+    return sum(character.isalpha() for character in text)
+
+
+grid, report = make("--words", "words")
+starters = letter_count(grid)
+assert starters > 0 and f"Starter letters: {starters}." in report
+
+# A shorter list needs fewer starters, which leaves more room for hints. They go in until none can.
+with open("words") as words, open("fewer", "w") as fewer:
+    fewer.writelines(words.readlines()[:3000])
+grid, report = make("--words", "fewer", "--show", "zoë, don't", "--hints", "999")
+words = re.findall(r"[^\W\d]+(?:'[^\W\d]+)*", re.sub("[’‘´`]", "'", grid))
+assert report.endswith(f"Filled in: {' '.join(words)}\n")
+assert "ZOË" in words and "DON'T" in words
+starters = int(re.search(r"Starter letters: (\d+)", report)[1])
+hints = letter_count(grid) - letter_count("ZOË DON'T") - starters
+assert hints > 0 and f"Hints: {hints} of 999." in report
