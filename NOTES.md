@@ -66,7 +66,8 @@ None.
   it in leaves no word given away that wasn't before the first hint. A repeated word is two words.
 - Each hint goes in the first such square of the word with the fewest letters filled in, counting
   starters. Ties go to the word with the most letters, and then to the earliest. When no square can
-  take one, the puzzle is made with those that were placed.
+  take one, the puzzle is made with those that were placed. A `--hints` of 2^63 or more is refused.
 - With `--hints`, the report adds "Hints: 2 of 9." With either option, it ends with a "Filled in:"
   line, which has the saying's words with `_` for each empty square, and straight apostrophes.
+- If an option is given twice, the last one counts. That goes for `--show` too.
 - Everything but the SVG goes to standard error. `--out` never overwrites the word list.

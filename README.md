@@ -37,7 +37,30 @@ fuller list will catch more competing readings. `--width` fixes the width, and `
 `--max-width` bound those that are compared. The exit code is 1 for a saying that can't make a
 puzzle, 2 for a wrong option, title or word list, and 3 if the puzzle couldn't be written.
 
+## Giving readers a hand
+`--show` fills in whole words, such as a name that a newcomer couldn't guess, and `--hints` fills in
+up to that many more letters. They work alone or together:
+
+    tmp/dropquote "Never lend Zelda your good scissors." -w examples/words.txt --show Zelda --hints 6 -o tmp/zelda.svg
+
+The report then ends with the letters that are filled in:
+
+    Width 6, 6 rows. Competing readings: 0. Starter letters: 0.
+    Not in the word list: SCISSORS
+    Hints: 6 of 6.
+    Filled in: N____ L___ ZELDA Y___ G___ SC______
+
+Shown words go in first, so they can change the width and the starters. Put several in one argument,
+as in `--show "Zelda scissors"`. Each has to be a whole word of the saying, and at least one word
+has to be left to solve.
+
+Hints go in last, so a children's copy with hints has the same grid as the adults' copy without.
+Each goes to the word with the fewest letters filled in. None gives away a word, so there may be
+fewer than you asked for.
+
 ## How the width is chosen
+Widths are compared with any shown words in, and before any hints. A shown word isn't counted as
+given away, and its letters aren't counted as starters or as free.
 - A **competing reading** is another way to drop the letters that also makes only known words,
   whether or not it makes sense. **Starters** are filled in until there are none.
 - A **free letter** is a starter, or a letter whose pool offers no other.
@@ -49,30 +72,39 @@ competing readings, then the grid that's nearest to four rows, and then the narr
 readings that was cut short, such as `75+`, ranks after every finished count, whatever its number.
 
 With a list of 400,000 words on four cores, a proverb takes under a second, and 500 squares take
-about 20 seconds.
+20 to 30 seconds. Hints add up to about 3 seconds to that.
 
 ## What's proved, and what's tested
-**Proved** of the puzzle that's handed to the drawing code, for any saying, word list and width:
+**Proved** of the puzzle that's handed to the drawing code, for any saying, word list, width,
+shown words and hints:
 - Each column's pool holds exactly the letters missing from that column, including repeats.
 - Each pool is sorted by its letters with their accents split off, and is the same whichever rows
   they belong in. That this order runs from A to Z, with É after E, is only tested.
-- With its starters filled in, the grid still solves to the saying's squares, and the answer is
+- With its letters filled in, the grid still solves to the saying's squares, and the answer is
   that same saying's text.
 - The saying is the only way to drop the pools' letters so that every word is in the list or the
   saying. This covers the search, even where its limits cut it short, and the words that are kept
   from the list. It rests on splitting the list's text into words, which is only tested.
-- No width that was compared gives away fewer words than the chosen one, or as few words and fewer
-  free letters. Each width's given-away words, free letters and number of starters are those of its
-  own puzzle, and a word is a whole word of the saying. Each width is judged with the starters that
-  it was given, though other starters might have given away less.
+- Before any hints, no width that was compared gives away fewer words than the chosen one, or as few
+  words and fewer free letters. Each width's given-away words, free letters and number of starters
+  are those of its own puzzle, and a word is a whole word of the saying. Each width is judged with
+  the starters that it was given, though other starters might have given away less.
+- The words of `--show` are filled in wherever they're whole words of the saying, and no others are
+  shown. The saying has each of them, and at least one other. Splitting `--show` into words is only
+  tested, and so is that it's refused for no other reason than those in NOTES.md.
+- Hints keep the chosen width and every letter that was filled in, and there are no more than were
+  asked for. Every word that's given away with them is also given away without them.
+- From the same chosen puzzle, one more hint keeps the width and every letter that was filled in.
+  That the same puzzle is chosen, whatever the number of hints, is only tested.
 - When tied widths are ranked, one whose readings were all counted never loses to a higher count, or
   to one that was cut short.
 - The saying has at most 500 squares. That one of just 500 is allowed is only tested.
 - The title is the one that was given, and has only printable characters, white space and invisible
-  ones. That no other title is refused is only tested.
+  ones. That no other title is refused is only tested, and so is drawing a form feed or a vertical
+  tab as a space.
 
-It's also proved that a run which refuses its saying, title or word list prints no SVG, and neither
-makes nor changes the `--out` file.
+It's also proved that a run which refuses its saying, title, shown words or word list prints no SVG,
+and neither makes nor changes the `--out` file.
 
 The proofs are about runs that finish. That a run always does, without a panic, is only tested.
 
@@ -85,8 +117,11 @@ The proofs are about runs that finish. That a run always does, without a panic, 
 - That no starter could be left out, as long as no search is cut short, and the count of competing
   readings. Both are compared with a model that tries every drop, on sayings of up to 12 short
   pieces. The proofs alone would allow a puzzle with every letter filled in.
+- Which squares the hints go in, and that they stop early only when no square can take one. Both are
+  compared with a model that tries every square. The proofs alone would allow no hints at all.
 - Which widths are compared, the ties after competing readings, and the report on standard error.
 - Drawing and saving the picture, by reading the SVG back. Generated sayings for that have up to
-  100 pieces, with accents, several kinds of apostrophe, hyphens, digits and starters.
+  100 pieces, with accents, several kinds of apostrophe, hyphens, digits, starters, shown words
+  and hints. The "Filled in:" line is compared with the picture.
 
 `stet prove --list-claims` lists the claims. The longer proofs about the search are in src/proofs/.
