@@ -1,7 +1,9 @@
 # Notes
 
 ## Open questions
-None.
+- Should `--first-letters` be allowed to give a word away? Its ticket asks for each word's first
+  letter "as a hint", and doesn't mention rule 10. So rule 10 is kept, and such a letter is left out:
+  "A stitch in time" usually keeps its A empty, and a longer word can go without its letter too.
 
 ## Rules that must always hold
 1. Each column's pool holds exactly the letters missing from that column, including repeats.
@@ -17,9 +19,12 @@ None.
 8. A saying of more than 500 squares is refused before any search.
 9. A refused run prints no SVG, and neither makes nor changes the `--out` file.
 10. A hint never gives away a word: every word that the puzzle gives away with hints, it also gives
-    away without them.
+    away without them. The letters of `--first-letters` are hints, here and in the other rules.
 11. The puzzle with one more hint has the same width, and every letter filled in that it had before.
 12. Rules 1 and 4 hold with shown words and hints too.
+13. The copy with first letters has the same grid as the copy with no hints, and every letter that's
+    filled in there.
+14. A run without `--first-letters` gives the same picture and report as before there was that option.
 
 ## Other rules
 - The best width gives away the fewest words. After that, we prefer fewer free letters, then fewer
@@ -62,12 +67,19 @@ None.
 - Hints go in last, and change neither the width, the starters, the report's first line nor the
   `--compare` table. "This puzzle gives away:" speaks of the finished picture, so it can name fewer
   words than the table, if a hint breaks up a word that could be read across the pools.
-- A square can take a hint if it's empty, its pool offers more than one different letter, and filling
-  it in leaves no word given away that wasn't before the first hint. A repeated word is two words.
-- Each hint goes in the first such square of the word with the fewest letters filled in, counting
-  starters. Ties go to the word with the most letters, and then to the earliest. When no square can
-  take one, the puzzle is made with those that were placed. A `--hints` of 2^63 or more is refused.
-- With `--hints`, the report adds "Hints: 2 of 9." With either option, it ends with a "Filled in:"
-  line, which has the saying's words with `_` for each empty square, and straight apostrophes.
+- `--first-letters` fills in each word's first square if it's empty, even if its pool offers no other
+  letter. These are the first hints to go in. A repeated word is two words, here and for `--hints`.
+- If all the first letters together would give away a word that wasn't before, they're tried one at
+  a time in the saying's order, and any that would give one away is passed over. Those are tried
+  again, in the same order, until no more can go in, since a later letter can break up a word.
+- A square can take one of `--hints` if it's empty, its pool offers more than one different letter,
+  and filling it in leaves no word given away that wasn't before the first hint or first letter.
+- Each goes in the first such square of the word with the fewest letters filled in, counting starters
+  and first letters. Ties go to the word with the most letters, and then to the earliest. When no
+  square can take one, the puzzle is made with those placed. A `--hints` of 2^63 or more is refused.
+- With `--first-letters`, the report adds "First letters: 5.", for the squares that it filled in, even
+  if there are none. With `--hints`, it then adds "Hints: 2 of 9.", which doesn't count those.
+- With either of those or `--show`, the report ends with a "Filled in:" line, which has the saying's
+  words with `_` for each empty square, and straight apostrophes.
 - If an option is given twice, the last one counts. That goes for `--show` too.
 - Everything but the SVG goes to standard error. `--out` never overwrites the word list.
