@@ -40,6 +40,43 @@ pub fn add(unhinted: Puzzle, words: [Word], wanted: Count) -> Hinted {
   Hinted { puzzle, placed }
 }
 
+// Fills in the first letter of each word, leaving out any that would give away a word.
+pub fn first_letters(unhinted: Puzzle, words: [Word]) -> Hinted {
+  hidden = hidden_words(unhinted, words)
+
+  // One letter can line a word up in the pools and a later one break it up, so the finished puzzle
+  // is judged first.
+  full = every_first_letter(unhinted, words)
+  if keeps_hidden(full.puzzle, hidden) { return full }
+
+  // For the same reason, a letter that's passed over is tried again once others are in.
+  var puzzle = copy unhinted, placed = 0
+  loop {
+    placed_before = placed
+    for word in words {
+      if puzzle.squares[word.start] is not :blank(_) { continue }
+      hinted = puzzle.with_starter(word.start)
+      if keeps_hidden(hinted, hidden) {
+        puzzle = hinted
+        placed += 1
+      }
+    }
+
+    if placed == placed_before { return Hinted { puzzle, placed } }
+  }
+}
+
+fn every_first_letter(unhinted: Puzzle, words: [Word]) -> Hinted {
+  var puzzle = copy unhinted, placed = 0
+  for word in words {
+    if puzzle.squares[word.start] is not :blank(_) { continue }
+    puzzle = puzzle.with_starter(word.start)
+    placed += 1
+  }
+
+  Hinted { puzzle, placed }
+}
+
 fn hidden_words(puzzle: Puzzle, words: [Word]) -> List<Word> {
   words.filter(word => not giveaways.is_given_away(puzzle, word))
 }
@@ -67,8 +104,11 @@ fn priority(puzzle: Puzzle, word: Word) -> (Int, Int) {
 fn can_take_hint(puzzle: Puzzle, place: Size, hidden: [Word]) -> Bool {
   if puzzle.squares[place] is not :blank(_) or giveaways.is_free(puzzle, place) { return false }
 
-  hinted = puzzle.with_starter(place)
-  not hidden.any(word => giveaways.is_given_away(hinted, word))
+  keeps_hidden(puzzle.with_starter(place), hidden)
+}
+
+fn keeps_hidden(puzzle: Puzzle, hidden: [Word]) -> Bool {
+  not hidden.any(word => giveaways.is_given_away(puzzle, word))
 }
 
 // The rest is only for claims and proofs.

@@ -5,6 +5,7 @@ import ./helpers {
 import ./lexicon { Lexicon }
 import ./puzzle { Width }
 import ./saying { Saying }
+import ./summary
 import ./widths
 
 // Returns the squares that the hints go in, in the order that they're placed.
@@ -73,6 +74,14 @@ fn model(unhinted: Puzzle, words: [Word], wanted: Count) -> Hinted {
   made
 }
 
+// The bits of `given` choose some starters, and those of `picked` some shown words.
+fn unhinted_from(pieces: ManyPieces, width: Width, given: u32, picked: u32) -> Puzzle {
+  quote = Saying.parse(typed_from(pieces))
+  bare = Puzzle.showing(quote, words_from(quote, picked & (picked >> 7)), width)
+  starters = starters_from(shown_from(pieces), given & (given >> 7))
+  started(bare, starters.filter(at => bare.squares[at] is :blank(_)))
+}
+
 test "hints match the model's, give nothing away, and build on each other" (
   pieces: ManyPieces,
   width: PageWidth,
@@ -81,9 +90,7 @@ test "hints match the model's, give nothing away, and build on each other" (
   some_hints: u8,
 ) {
   quote = Saying.parse(typed_from(pieces))
-  bare = Puzzle.showing(quote, words_from(quote, picked & (picked >> 7)), width)
-  starters = starters_from(shown_from(pieces), given & (given >> 7))
-  unhinted = started(bare, starters.filter(at => bare.squares[at] is :blank(_)))
+  unhinted = unhinted_from(pieces, width, given, picked)
 
   wanted = Int(some_hints) % 40
   made = add(unhinted, quote.words, wanted)
@@ -110,4 +117,84 @@ test "with shown words and hints, the saying is still the only solution" (
   lexicon = Lexicon(quote, listed.join("\n"))
   unhinted = widths.try_width(quote, words_from(quote, picked), lexicon, width).puzzle
   expect other_readings(add(unhinted, quote.words, each(1, Int.max_value())).puzzle, listed) == []
+}
+
+// Returns the saying's words with their first letters in, and how many were placed.
+fn begun_as(typed: Str, width: Width, starters: [Size] = []) -> (Text, Count) {
+  words = Saying.parse(typed).words
+  made = first_letters(started(puzzle_of(typed, width), starters), words)
+  (summary.filled_in(made.puzzle, words).trim_prefix("Filled in: "), made.placed)
+}
+
+test "each word gets its first letter, unless that's filled in already" {
+  expect begun_as("'Tis well-said, isn't it, 'tis", 1) == ("T__ W___ S___ I__'_ I_ T__", 6)
+  expect begun_as("cat dog emu", 1, starters: [0, 5]) == ("C__ DO_ E__", 2)
+}
+
+test "a first letter is filled in though its pool offers no other" {
+  expect begun_as("Be a dear.", 10) == ("B_ A D___", 3)
+}
+
+test "a first letter that would give away a word is left out" {
+  // It's the whole of its word, or all that's left of it.
+  expect begun_as("Be a dear.", 1) == ("B_ _ D___", 2)
+  expect begun_as("Be kind.", 1, starters: [1]) == ("_E K___", 1)
+
+  // The S would leave no choice in HAY, which is another word.
+  expect begun_as("Make hay while the sun shines.", 8) == ("M___ H__ W____ T__ S__ ______", 5)
+
+  // The W would leave RUN in a line across the pools.
+  expect begun_as("Still waters run deep.", 9) == ("S____ ______ R__ D___", 3)
+}
+
+test "a first letter isn't left out for a word that later ones break up" {
+  expect begun_as("Look before you leap.", 4) == ("L___ B_____ Y__ L___", 4)
+
+  // The A has to be left out, and the W can only go in on a second try.
+  expect begun_as("A watched pot never boils.", 9) == ("_ W______ P__ N____ B____", 4)
+
+  // The S of SEA and the T of TEA can only go in together.
+  expect begun_as("sit sea and ant tea", 3) == ("S__ S__ A__ A__ T__", 5)
+}
+
+// A slow model, which makes a new puzzle for each set of first letters that it considers.
+fn model_first_letters(unhinted: Puzzle, words: [Word]) -> Hinted {
+  before = given_away(unhinted, words)
+  empty = words.map(word => word.places()[0]).filter(at => unhinted.squares[at] is :blank(_))
+  var chosen = copy empty
+  if not given_away(started(unhinted, empty), words).all(word => before.has(word)) {
+    chosen.clear()
+    for _ in empty {
+      earlier = chosen.size
+      for at in empty {
+        if chosen.has(at) { continue }
+        after = given_away(started(unhinted, chosen + [at]), words)
+        if after.all(word => before.has(word)) { chosen.push(at) }
+      }
+
+      if chosen.size == earlier { break }
+    }
+  }
+
+  Hinted { puzzle: started(unhinted, chosen), placed: chosen.size }
+}
+
+test "first letters match the model's, give nothing away, and keep what was filled in" (
+  pieces: ManyPieces,
+  width: PageWidth,
+  given: u32,
+  picked: u32,
+) {
+  quote = Saying.parse(typed_from(pieces))
+  unhinted = unhinted_from(pieces, width, given, picked)
+  made = first_letters(unhinted, quote.words)
+  expect made == model_first_letters(unhinted, quote.words)
+
+  before = given_away(unhinted, quote.words)
+  expect given_away(made.puzzle, quote.words).all(word => before.has(word))
+
+  expect made.puzzle.width == width
+  for at, square in unhinted.squares {
+    if square is not :blank(_) { expect made.puzzle.squares[at] == square }
+  }
 }
