@@ -9,34 +9,35 @@ pub type Count = Int where it >= 0
 pub data Hinted { puzzle: Puzzle, placed: Count }
 
 // Places hints one at a time, until there are as many as are wanted or no square can take one.
-pub fn add(unhinted: Puzzle, words: [Word], wanted: Count) -> Hinted {
+// `begun` is the unhinted puzzle with any first letters in, and these hints follow those.
+pub fn add(unhinted: Puzzle, begun: Puzzle, words: [Word], wanted: Count) -> Hinted {
   proved require every word in words { word.spelling.first() != saying.apostrophe }
 
   // Hints only fill in letters, and no more than were asked for.
-  claim result.puzzle.builds_on(unhinted)
+  claim result.puzzle.builds_on(begun)
   claim result.placed <= wanted
-    and starter_count(result.puzzle) == starter_count(unhinted) + result.placed
-  claim if wanted == 0 { result.puzzle == unhinted }
+    and starter_count(result.puzzle) == starter_count(begun) + result.placed
+  claim if wanted == 0 { result.puzzle == begun }
 
   // A hint never gives away a word.
-  claim every word in words {
-    if giveaways.is_exposed(result.puzzle, word) { giveaways.is_exposed(unhinted, word) }
+  claim if exposes_no_more(begun, unhinted, words) {
+    exposes_no_more(result.puzzle, unhinted, words)
   }
 
-  claim result.puzzle == after_hints(unhinted, words, wanted)
+  claim result.puzzle == after_hints(unhinted, begun, words, wanted)
 
   hidden = hidden_words(unhinted, words)
-  var puzzle = copy unhinted, placed = 0
+  var puzzle = copy begun, placed = 0
   while placed < wanted {
-    invariant every word in hidden { not giveaways.is_exposed(puzzle, word) }
-    invariant puzzle == after_hints(unhinted, words, placed)
+    invariant puzzle == begun or every word in hidden { not giveaways.is_exposed(puzzle, word) }
+    invariant puzzle == after_hints(unhinted, begun, words, placed)
 
     place = next_place(puzzle, words, hidden) else break
     puzzle = puzzle.with_starter(place)
     placed += 1
   }
 
-  proof stays_stopped(unhinted, words, placed, wanted)
+  proof stays_stopped(unhinted, begun, words, placed, wanted)
   Hinted { puzzle, placed }
 }
 
@@ -114,12 +115,25 @@ fn keeps_hidden(puzzle: Puzzle, hidden: [Word]) -> Bool {
 // The rest is only for claims and proofs.
 
 // The puzzle with one more hint has the same width, and every letter filled in that it had before.
-pub proof fn one_more_builds_on(unhinted: Puzzle, words: [Word], wanted: Count, more: Count) {
+pub proof fn one_more_builds_on(
+  unhinted: Puzzle,
+  begun: Puzzle,
+  words: [Word],
+  wanted: Count,
+  more: Count,
+) {
   require more == wanted + 1
   require every word in words { word.spelling.first() != saying.apostrophe }
 
-  claim if add(unhinted, words, wanted) returns before {
-    if add(unhinted, words, more) returns after { after.puzzle.builds_on(before.puzzle) }
+  claim if add(unhinted, begun, words, wanted) returns before {
+    if add(unhinted, begun, words, more) returns after { after.puzzle.builds_on(before.puzzle) }
+  }
+}
+
+// True if every word that the puzzle gives away is given away without its hints too.
+spec fn exposes_no_more(puzzle: Puzzle, unhinted: Puzzle, words: [Word]) -> Bool {
+  every word in words {
+    if giveaways.is_exposed(puzzle, word) { giveaways.is_exposed(unhinted, word) }
   }
 }
 
@@ -128,21 +142,22 @@ spec fn starter_count(puzzle: Puzzle) -> Int {
 }
 
 // Each hint is chosen without regard to how many are wanted.
-spec fn after_hints(unhinted: Puzzle, words: [Word], count: Int) -> Puzzle {
-  if count <= 0 { return unhinted }
+spec fn after_hints(unhinted: Puzzle, begun: Puzzle, words: [Word], count: Int) -> Puzzle {
+  if count <= 0 { return begun }
 
-  fewer = after_hints(unhinted, words, count - 1)
+  fewer = after_hints(unhinted, begun, words, count - 1)
   place = next_place(fewer, words, hidden_words(unhinted, words)) else return fewer
   fewer.with_starter(place)
 }
 
-proof fn stays_stopped(unhinted: Puzzle, words: [Word], placed: Int, wanted: Int) {
+proof fn stays_stopped(unhinted: Puzzle, begun: Puzzle, words: [Word], placed: Int, wanted: Int) {
   require 0 <= placed <= wanted
   require placed == wanted
-    or after_hints(unhinted, words, placed + 1) == after_hints(unhinted, words, placed)
+    or after_hints(unhinted, begun, words, placed + 1)
+      == after_hints(unhinted, begun, words, placed)
   decreases wanted
 
-  claim after_hints(unhinted, words, wanted) == after_hints(unhinted, words, placed)
+  claim after_hints(unhinted, begun, words, wanted) == after_hints(unhinted, begun, words, placed)
 
-  if wanted > placed { stays_stopped(unhinted, words, placed, wanted - 1) }
+  if wanted > placed { stays_stopped(unhinted, begun, words, placed, wanted - 1) }
 }

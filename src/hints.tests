@@ -14,7 +14,7 @@ fn hint_order(typed: Str, width: Width, starters: [Size] = []) -> List<Size> {
   bare = started(puzzle_of(typed, width), starters)
   var order = List<Size>()
   for wanted in 1..=bare.squares.size {
-    for at, square in add(bare, words, wanted).puzzle.squares {
+    for at, square in add(bare, bare, words, wanted).puzzle.squares {
       if square != bare.squares[at] { _ = order.push_unique(at) }
     }
   }
@@ -49,9 +49,9 @@ test "a hint isn't placed if the pools would then spell a word" {
 }
 
 // A slow model, which follows the rules as the ticket words them.
-fn model(unhinted: Puzzle, words: [Word], wanted: Count) -> Hinted {
+fn model(unhinted: Puzzle, begun: Puzzle, words: [Word], wanted: Count) -> Hinted {
   before = given_away(unhinted, words)
-  var made = Hinted { puzzle: unhinted, placed: 0 }
+  var made = Hinted { puzzle: begun, placed: 0 }
   while made.placed < wanted {
     puzzle = made.puzzle
     var candidates = List<(Int, Int, Int, Size)>()
@@ -91,15 +91,16 @@ test "hints match the model's, give nothing away, and build on each other" (
 ) {
   quote = Saying.parse(typed_from(pieces))
   unhinted = unhinted_from(pieces, width, given, picked)
+  begun = if each(false, true) { first_letters(unhinted, quote.words).puzzle } else { unhinted }
 
   wanted = Int(some_hints) % 40
-  made = add(unhinted, quote.words, wanted)
-  expect made == model(unhinted, quote.words, wanted)
+  made = add(unhinted, begun, quote.words, wanted)
+  expect made == model(unhinted, begun, quote.words, wanted)
 
   before = given_away(unhinted, quote.words)
   expect given_away(made.puzzle, quote.words).all(word => before.has(word))
 
-  more = add(unhinted, quote.words, wanted + 1).puzzle
+  more = add(unhinted, begun, quote.words, wanted + 1).puzzle
   expect more.width == width
   for at, square in made.puzzle.squares {
     if square is not :blank(_) { expect more.squares[at] == square }
@@ -116,7 +117,9 @@ test "with shown words and hints, the saying is still the only solution" (
   listed = word_list_without(omitted)
   lexicon = Lexicon(quote, listed.join("\n"))
   unhinted = widths.try_width(quote, words_from(quote, picked), lexicon, width).puzzle
-  expect other_readings(add(unhinted, quote.words, each(1, Int.max_value())).puzzle, listed) == []
+  begun = if each(false, true) { first_letters(unhinted, quote.words).puzzle } else { unhinted }
+  hinted = add(unhinted, begun, quote.words, each(0, 1, Int.max_value())).puzzle
+  expect other_readings(hinted, listed) == []
 }
 
 // Returns the saying's words with their first letters in, and how many were placed.
@@ -155,6 +158,17 @@ test "a first letter isn't left out for a word that later ones break up" {
 
   // The S of SEA and the T of TEA can only go in together.
   expect begun_as("sit sea and ant tea", 3) == ("S__ S__ A__ A__ T__", 5)
+}
+
+test "the hints that follow are judged against the puzzle before its first letters" {
+  // The pools spell a word until the first letters are in, and the A lines it up again.
+  words = Saying.parse("car are too").words
+  bare = puzzle_of("car are too", 3)
+  begun = first_letters(bare, words).puzzle
+  hinted = add(bare, begun, words, 1).puzzle
+  expect summary.filled_in(hinted, words) == "Filled in: CA_ A__ T__"
+  expect given_away(begun, words) == []
+  expect given_away(hinted, words) == given_away(bare, words)
 }
 
 // A slow model, which makes a new puzzle for each set of first letters that it considers.

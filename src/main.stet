@@ -5,7 +5,7 @@ import io
 import system
 import unicode
 import ./giveaways
-import ./hints
+import ./hints { Hinted }
 import ./lexicon { Lexicon }
 import ./picture
 import ./puzzle { Width }
@@ -23,6 +23,7 @@ data Options {
   min_width: Width?,  // the narrowest grid to compare
   max_width: Width?,  // the widest grid to compare
   show: Text?,  // fill in these words of the saying
+  first_letters: Bool,  // fill in each word's first letter, unless that would give away a word
   hints: hints.Count?,  // fill in up to this many more letters, without giving away a word
   compare: Bool,  // show how each width did, on standard error
   title: Text = "Letters Fallen From a Saying",  // the heading above the puzzle
@@ -148,7 +149,7 @@ fn run(options: Options) {
 
   // Before its hints, no width that was to be compared makes a puzzle that gives away fewer words,
   // or as few words and fewer letters.
-  claim before hints.add(unhinted, _, _) {
+  claim before hints.add(unhinted, _, _, _) {
     any read_lexicon(said, _) returned known {
       any widths.to_compare(_, _, _) returned compared {
         any read_shown(_, _) returned asked {
@@ -165,11 +166,11 @@ fn run(options: Options) {
   // word.
   claim before picture.draw(drawn, _, _) {
     any read_saying(_) returned said {
-      any hints.add(unhinted, _, wanted) returned made {
+      any hints.add(unhinted, _, _, wanted) returned made {
         drawn == made.puzzle
           and wanted == (options.hints else 0)
           and drawn.builds_on(unhinted)
-          and (wanted > 0 or drawn == unhinted)
+          and (options.first_letters or wanted > 0 or drawn == unhinted)
           and every word in said.words {
             if giveaways.is_exposed(drawn, word) { giveaways.is_exposed(unhinted, word) }
           }
@@ -208,8 +209,15 @@ fn run(options: Options) {
 
   trials = cores.map(choices, width => widths.try_width(quote, shown, lexicon, width))
   best = widths.best(trials)
-  hinted = hints.add(trials[best].puzzle, quote.words, options.hints else 0)
-  proof readings.filling_keeps_one_solution(quote, lexicon, trials[best].puzzle, hinted.puzzle)
+  chosen = trials[best].puzzle
+  begun = if options.first_letters {
+    hints.first_letters(chosen, quote.words)
+  } else {
+    Hinted { puzzle: chosen, placed: 0 }
+  }
+
+  hinted = hints.add(chosen, begun.puzzle, quote.words, options.hints else 0)
+  proof readings.filling_keeps_one_solution(quote, lexicon, chosen, hinted.puzzle)
   proof readings.saying_is_a_solution(quote, lexicon, hinted.puzzle)
   svg = picture.draw(hinted.puzzle, title, quote.text)
   io.save_or_print(options.out?.path(), add => add(svg)) catch e {
@@ -219,8 +227,9 @@ fn run(options: Options) {
   if options.compare { io.print_error(summary.comparison(trials, best)) }
   given_away = giveaways.given_away_words(hinted.puzzle, quote.words)
   io.print_error(summary.of_choice(trials[best], given_away, lexicon.unlisted, shown))
+  if options.first_letters { io.print_error("First letters: {begun.placed}.") }
   if options.hints is some(wanted) { io.print_error("Hints: {hinted.placed} of {wanted}.") }
-  if options.show is not none or options.hints is not none {
+  if options.show is not none or options.first_letters or options.hints is not none {
     io.print_error(summary.filled_in(hinted.puzzle, quote.words))
   }
 }

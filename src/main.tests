@@ -372,12 +372,109 @@ test "hints change neither the comparison nor the report's first line" (
 ) with scenarios {
   typed = "ab " + typed_from(pieces)
   command = "-w words --compare " + each("", "--show ab")
+  hints = each("--hints {wanted}", "--first-letters", "--first-letters --hints {wanted}")
   with_tool(() => {
     write_file("words", word_list_without(omitted).join("\n"))
     plain = run_command(command, input: typed).stderr.lines()
-    hinted = run_command("{command} --hints {wanted}", input: typed).stderr.lines()
+    hinted = run_command("{command} {hints}", input: typed).stderr.lines()
     first_line =
       plain.find_where(line => line.starts_with("Width ")) else panic("expected a report")
     expect hinted[..first_line + 1] == plain[..first_line + 1]
+  })
+}
+
+const hands = "'Many hands make light work.' --first-letters"
+const hands_words = "many\nhands\nmake\nlight\nwork\n"
+
+test "each word's first letter is filled in, even where its pool offers no other" with scenarios {
+  with_tool(() => {
+    expect report_of(hands, hands_words) == [
+      "Width 7, 4 rows. Competing readings: 0. Starter letters: 0.",
+      "First letters: 5.",
+      "Filled in: M___ H____ M___ L____ W___",
+    ]
+
+    eclairs = shlex.join(["\"Don't serve half-baked éclairs.\"", "--width", "7", "--first-letters"])
+    expect report_of(eclairs, "don't\nserve\nhalf\nbaked\néclairs\n") == [
+      "Width 7, 5 rows. Competing readings: 0. Starter letters: 0.",
+      "First letters: 5.",
+      "Filled in: D__'_ S____ H___ B____ É______",
+    ]
+
+    least = "'Least said, soonest mended.' --width 7 --first-letters"
+    expect report_of(least, "least\nsaid\nsoonest\nmended\n") == [
+      "Width 7, 4 rows. Competing readings: 0. Starter letters: 0.",
+      "First letters: 4.",
+      "Filled in: L____ S___ S______ M_____",
+    ]
+  })
+}
+
+test "first letters that are starters or shown aren't counted" with scenarios {
+  with_tool(() => {
+    expect report_of("{hands} --width 5", hands_words + "lake\nmight\n") == [
+      "Width 5, 6 rows. Competing readings: 1. Starter letters: 1.",
+      "First letters: 4.",
+      "Filled in: M___ H____ M___ L____ W___",
+    ]
+
+    borrow = "\"Never borrow Zelda's good scissors.\" --show \"Zelda's\" --first-letters"
+    expect report_of(borrow, "never\nborrow\ngood\nscissors\n") == [
+      "Width 10, 4 rows. Competing readings: 0. Starter letters: 0.",
+      "First letters: 4.",
+      "Filled in: N____ B_____ ZELDA'S G___ S_______",
+    ]
+  })
+}
+
+test "more hints follow the first letters, and are counted apart" with scenarios {
+  with_tool(() => {
+    expect report_of("{hands} --hints 3", hands_words) == [
+      "Width 7, 4 rows. Competing readings: 0. Starter letters: 0.",
+      "First letters: 5.",
+      "Hints: 3 of 3.",
+      "Filled in: MA__ HA___ M___ LI___ W___",
+    ]
+    expect report_of("{hands} --width 7 --hints 0", "many\nhands\nmake\nlight\n")[1..4]
+      == ["Not in the word list: WORK", "First letters: 5.", "Hints: 0 of 0."]
+  })
+}
+
+test "widths are compared without the first letters" with scenarios {
+  with_tool(() => {
+    measure = "'Measure twice, cut once.' --min-width 5 --max-width 8 --first-letters --compare"
+    expect report_of(measure, "measure\ntwice\ncut\nonce\n") == [
+      "width  rows  competing  starters  free letters  words given away",
+      "    5     5          0         0             0  -",
+      "  * 6     4          0         0             0  -",
+      "    7     4          0         0             0  -",
+      "    8     3          0         0             3  ONCE",
+      "",
+      "Width 6, 4 rows. Competing readings: 0. Starter letters: 0.",
+      "First letters: 4.",
+      "Filled in: M______ T____ C__ O___",
+    ]
+  })
+}
+
+test "first letters give away no word, even if none can then go in" with scenarios {
+  with_tool(() => {
+    stitch = "'A stitch in time saves nine.' --first-letters"
+    expect report_of(stitch, "a\nstitch\nin\ntime\nsaves\nnine\n") == [
+      "Width 8, 4 rows. Competing readings: 0. Starter letters: 0.",
+      "First letters: 5.",
+      "Filled in: _ S_____ I_ T___ S____ N___",
+    ]
+    expect report_of("Hi --first-letters --width 1", "hi\n")[1..]
+      == ["First letters: 0.", "Filled in: __"]
+  })
+}
+
+test "--first-letters takes no value, and is in the help" with scenarios {
+  with_tool(() => {
+    expect run_command("--first-letters Hi -w words").exit_code == 0
+    expect run_command("Hi -w words --first-letters=2").exit_code == 2
+    expect run_command("--help").stdout
+      .contains("--first-letters   fill in each word's first letter")
   })
 }
