@@ -43,6 +43,25 @@ pub fn add(unhinted: Puzzle, begun: Puzzle, words: [Word], wanted: Count) -> Hin
 
 // Fills in the first letter of each word, leaving out any that would give away a word.
 pub fn first_letters(unhinted: Puzzle, words: [Word]) -> Hinted {
+  proved require every word in words { word.spelling.first() != saying.apostrophe }
+
+  claim result.adds_only_first_letters(unhinted, words)
+
+  // A first letter never gives away a word.
+  claim exposes_no_more(result.puzzle, unhinted, words)
+
+  // One is only left out if filling it in as well would give away a word.
+  claim every word in words {
+    if result.puzzle.squares.get(word.start) is some(:blank(_)) {
+      not exposes_no_more(result.puzzle.with_starter(word.start), unhinted, words)
+    }
+  }
+
+  // None is left out if they can all go in together.
+  claim if every_first_letter(unhinted, words) returns all_in {
+    if exposes_no_more(all_in.puzzle, unhinted, words) { result == all_in }
+  }
+
   hidden = hidden_words(unhinted, words)
 
   // One letter can line a word up in the pools and a later one break it up, so the finished puzzle
@@ -53,8 +72,22 @@ pub fn first_letters(unhinted: Puzzle, words: [Word]) -> Hinted {
   // For the same reason, a letter that's passed over is tried again once others are in.
   var puzzle = copy unhinted, placed = 0
   loop {
+    invariant Hinted { puzzle, placed }.adds_only_first_letters(unhinted, words)
+    invariant exposes_no_more(puzzle, unhinted, words)
+
     placed_before = placed
-    for word in words {
+    for done, word in words {
+      invariant Hinted { puzzle, placed }.adds_only_first_letters(unhinted, words)
+      invariant exposes_no_more(puzzle, unhinted, words)
+      invariant placed >= placed_before
+      invariant if placed == placed_before {
+        every earlier in words[..done] {
+          if puzzle.squares.get(earlier.start) is some(:blank(_)) {
+            not exposes_no_more(puzzle.with_starter(earlier.start), unhinted, words)
+          }
+        }
+      }
+
       if puzzle.squares[word.start] is not :blank(_) { continue }
       hinted = puzzle.with_starter(word.start)
       if keeps_hidden(hinted, hidden) {
@@ -68,8 +101,16 @@ pub fn first_letters(unhinted: Puzzle, words: [Word]) -> Hinted {
 }
 
 fn every_first_letter(unhinted: Puzzle, words: [Word]) -> Hinted {
+  claim result.adds_only_first_letters(unhinted, words)
+  claim every word in words { result.puzzle.squares.get(word.start) is not some(:blank(_)) }
+
   var puzzle = copy unhinted, placed = 0
-  for word in words {
+  for done, word in words {
+    invariant Hinted { puzzle, placed }.adds_only_first_letters(unhinted, words)
+    invariant every earlier in words[..done] {
+      puzzle.squares.get(earlier.start) is not some(:blank(_))
+    }
+
     if puzzle.squares[word.start] is not :blank(_) { continue }
     puzzle = puzzle.with_starter(word.start)
     placed += 1
@@ -135,6 +176,16 @@ spec fn exposes_no_more(puzzle: Puzzle, unhinted: Puzzle, words: [Word]) -> Bool
   every word in words {
     if giveaways.is_exposed(puzzle, word) { giveaways.is_exposed(unhinted, word) }
   }
+}
+
+// True if this is the unhinted puzzle with `placed` more squares filled in, each the first of a
+// word.
+pub spec fn Hinted.adds_only_first_letters(self, unhinted: Puzzle, words: [Word]) -> Bool {
+  @puzzle.builds_on(unhinted)
+    and starter_count(@puzzle) == starter_count(unhinted) + @placed
+    and every at, square in @puzzle.squares {
+      square == unhinted.squares[at] or words.any(word => word.start == at)
+    }
 }
 
 spec fn starter_count(puzzle: Puzzle) -> Int {

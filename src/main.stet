@@ -166,15 +166,29 @@ fn run(options: Options) {
   // word.
   claim before picture.draw(drawn, _, _) {
     any read_saying(_) returned said {
-      any hints.add(unhinted, _, _, wanted) returned made {
+      any hints.add(unhinted, with_first, _, wanted) returned made {
         drawn == made.puzzle
           and wanted == (options.hints else 0)
           and drawn.builds_on(unhinted)
-          and (options.first_letters or wanted > 0 or drawn == unhinted)
+          and drawn.builds_on(with_first)
+          and (wanted > 0 or drawn == with_first)
           and every word in said.words {
             if giveaways.is_exposed(drawn, word) { giveaways.is_exposed(unhinted, word) }
           }
       }
+    }
+  }
+
+  // With --first-letters, those go in first, and the other hints follow. Without it, none go in.
+  claim before hints.add(unhinted, with_first, _, _) {
+    if options.first_letters {
+      any read_saying(_) returned said {
+        any hints.first_letters(given, words) returned made {
+          given == unhinted and words == said.words and with_first == made.puzzle
+        }
+      }
+    } else {
+      with_first == unhinted
     }
   }
 
