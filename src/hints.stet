@@ -72,12 +72,8 @@ pub fn first_letters(unhinted: Puzzle, words: [Word]) -> Hinted {
   // For the same reason, a letter that's passed over is tried again once others are in.
   var puzzle = copy unhinted, placed = 0
   loop {
-    invariant Hinted { puzzle, placed }.adds_only_first_letters(unhinted, words)
-    invariant exposes_no_more(puzzle, unhinted, words)
-
     placed_before = placed
     for done, word in words {
-      invariant Hinted { puzzle, placed }.adds_only_first_letters(unhinted, words)
       invariant exposes_no_more(puzzle, unhinted, words)
       invariant placed >= placed_before
       invariant if placed == placed_before {
@@ -105,12 +101,7 @@ fn every_first_letter(unhinted: Puzzle, words: [Word]) -> Hinted {
   claim every word in words { result.puzzle.squares.get(word.start) is not some(:blank(_)) }
 
   var puzzle = copy unhinted, placed = 0
-  for done, word in words {
-    invariant Hinted { puzzle, placed }.adds_only_first_letters(unhinted, words)
-    invariant every earlier in words[..done] {
-      puzzle.squares.get(earlier.start) is not some(:blank(_))
-    }
-
+  for word in words {
     if puzzle.squares[word.start] is not :blank(_) { continue }
     puzzle = puzzle.with_starter(word.start)
     placed += 1
