@@ -85,6 +85,10 @@ def letter_count(text):
     return sum(character.isalpha() for character in text)
 
 
+def words_in(grid):
+    return list(re.finditer(r"[^\W\d]+(?:'[^\W\d]+)*", re.sub("[’‘´`]", "'", grid)))
+
+
 grid, report = make("--words", "words")
 starters = letter_count(grid)
 assert starters > 0 and f"Starter letters: {starters}." in report
@@ -93,9 +97,20 @@ assert starters > 0 and f"Starter letters: {starters}." in report
 with open("words") as words, open("fewer", "w") as fewer:
     fewer.writelines(words.readlines()[:3000])
 grid, report = make("--words", "fewer", "--show", "zoë, don't", "--hints", "999")
-words = re.findall(r"[^\W\d]+(?:'[^\W\d]+)*", re.sub("[’‘´`]", "'", grid))
+words = [word[0] for word in words_in(grid)]
 assert report.endswith(f"Filled in: {' '.join(words)}\n")
 assert "ZOË" in words and "DON'T" in words
 starters = int(re.search(r"Starter letters: (\d+)", report)[1])
 hints = letter_count(grid) - letter_count("ZOË DON'T") - starters
 assert hints > 0 and f"Hints: {hints} of 999." in report
+
+# First letters only fill in empty first squares, and never the whole of a word such as A. A grid
+# of four rows is quick to search, and has short pools, where a letter easily gives a word away.
+plain, plain_report = make("--words", "fewer", "--width", "125")
+grid, report = make("--words", "fewer", "--width", "125", "--first-letters")
+words = words_in(grid)
+added = {at for at, square in enumerate(plain) if grid[at] != square}
+assert len(grid) == len(plain) and all(plain[at] == "_" for at in added)
+assert added and added <= {word.start() for word in words if len(word[0]) > 1}
+filled_in = " ".join(word[0] for word in words)
+assert report == f"{plain_report}First letters: {len(added)}.\nFilled in: {filled_in}\n"
