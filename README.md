@@ -58,6 +58,21 @@ Hints go in last, so a children's copy with hints has the same grid as the adult
 Each goes to the word with the fewest letters filled in. None gives away a word, so there may be
 fewer than you asked for.
 
+`--first-letters` fills in the first letter of each word as a hint. DON'T is one word, and
+HALF-BAKED is two:
+
+    tmp/dropquote "A stitch in time saves nine." -w examples/words.txt --first-letters -o tmp/stitch.svg
+
+The report says how many squares that filled in, not counting starters or shown words:
+
+    Width 8, 4 rows. Competing readings: 0. Starter letters: 0.
+    First letters: 5.
+    Filled in: _ S_____ I_ T___ S____ N___
+
+Like other hints, first letters keep the grid and never give away a word. That's why the A is still
+empty here. A longer word also goes without its letter if taking that out of its pool would give
+away some word. With `--hints N` as well, the first letters go in first, and up to N more follow.
+
 ## How the width is chosen
 Widths are compared with any shown words in, and before any hints. A shown word isn't counted as
 given away, and its letters aren't counted as starters or as free.
@@ -76,7 +91,7 @@ With a list of 400,000 words on four cores, a proverb takes under a second, and 
 
 ## What's proved, and what's tested
 **Proved** of the puzzle that's handed to the drawing code, for any saying, word list, width,
-shown words and hints:
+shown words and hints, including first letters:
 - Each column's pool holds exactly the letters missing from that column, including repeats.
 - Each pool is sorted by its letters with their accents split off, and is the same whichever rows
   they belong in. That this order runs from A to Z, with É after E, is only tested.
@@ -92,10 +107,15 @@ shown words and hints:
 - The words of `--show` are filled in wherever they're whole words of the saying, and no others are
   shown. The saying has each of them, and at least one other. Splitting `--show` into words is only
   tested, and so is that it's refused for no other reason than those in NOTES.md.
-- Hints keep the chosen width and every letter that was filled in, and there are no more than were
-  asked for. Every word that's given away with them is also given away without them.
+- Hints and first letters keep the chosen width and every letter that was filled in. Every word
+  that's given away with them is also given away without them.
+- `--first-letters` only fills in the first squares of words. It fills in all the empty ones if that
+  gives away no more words. Otherwise, it only leaves one empty if adding it to those that went in
+  would give away another word. Without the option, none goes in but as one of `--hints`.
+- `--hints` keeps any first letters, and adds no more letters than were asked for.
 - From the same chosen puzzle, one more hint keeps the width and every letter that was filled in.
-  That the same puzzle is chosen, whatever the number of hints, is only tested.
+  That the same puzzle is chosen, whatever the number of hints and with or without first letters,
+  is only tested.
 - When tied widths are ranked, one whose readings were all counted never loses to a higher count, or
   to one that was cut short.
 - The saying has at most 500 squares. That one of just 500 is allowed is only tested.
@@ -117,11 +137,12 @@ The proofs are about runs that finish. That a run always does, without a panic, 
 - That no starter could be left out, as long as no search is cut short, and the count of competing
   readings. Both are compared with a model that tries every drop, on sayings of up to 12 short
   pieces. The proofs alone would allow a puzzle with every letter filled in.
-- Which squares the hints go in, and that they stop early only when no square can take one. Both are
-  compared with a model that tries every square. The proofs alone would allow no hints at all.
+- Which squares `--hints` fills in, and that it stops early only when no square can take one. Both
+  are compared with a model that tries every square. The proofs alone would allow it to add none.
+- Which first letter is left out, when either of two could go in but not both.
 - Which widths are compared, the ties after competing readings, and the report on standard error.
 - Drawing and saving the picture, by reading the SVG back. Generated sayings for that have up to
-  100 pieces, with accents, several kinds of apostrophe, hyphens, digits, starters, shown words
-  and hints. The "Filled in:" line is compared with the picture.
+  100 pieces, with accents, several kinds of apostrophe, hyphens, digits, starters, shown words,
+  first letters and hints. The "Filled in:" line is compared with the picture.
 
 `stet prove --list-claims` lists the claims. The longer proofs about the search are in src/proofs/.
