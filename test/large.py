@@ -7,6 +7,7 @@ import re
 import subprocess
 import unicodedata
 import xml.etree.ElementTree as xml
+from collections import Counter
 
 SAYING = (
     "“Don’t fret, my dears,” said Grandma Zoë; “a stitch in time saves 9, salt & pepper mend most "
@@ -112,5 +113,11 @@ words = words_in(grid)
 added = {at for at, square in enumerate(plain) if grid[at] != square}
 assert len(grid) == len(plain) and all(plain[at] == "_" for at in added)
 assert added and added <= {word.start() for word in words if len(word[0]) > 1}
+
+# They can break up a word that could be read across the pools, so fewer may be given away.
+plain_first, plain_given_away, unlisted = plain_report.splitlines()
+first, given_away, *rest = report.splitlines()
+assert first == plain_first and given_away.startswith("This puzzle gives away: ")
+assert Counter(given_away.split()) <= Counter(plain_given_away.split())
 filled_in = " ".join(word[0] for word in words)
-assert report == f"{plain_report}First letters: {len(added)}.\nFilled in: {filled_in}\n"
+assert rest == [unlisted, f"First letters: {len(added)}.", f"Filled in: {filled_in}"]
