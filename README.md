@@ -111,7 +111,7 @@ shown words and hints, including first letters:
   that's given away with them is also given away without them.
 - `--first-letters` only fills in the first squares of words. It fills in all the empty ones if that
   gives away no more words. Otherwise, it only leaves one empty if adding it to those that went in
-  would give away another word. Without the option, none goes in but as one of `--hints`.
+  would give away another word.
 - `--hints` keeps any first letters, and adds no more letters than were asked for.
 - From the same chosen puzzle, one more hint keeps the width and every letter that was filled in.
   That the same puzzle is chosen, whatever the number of hints and with or without first letters,
