@@ -90,48 +90,51 @@ With a list of 400,000 words on four cores, a proverb takes under a second, and 
 20 to 30 seconds. Hints add up to about 3 seconds to that.
 
 ## What's proved, and what's tested
-**Proved** of the puzzle that's handed to the drawing code, for any saying, word list, width,
-shown words and hints, including first letters:
+The proofs hold for any saying, word list and options, in a run that finishes. Those about the puzzle
+start once the text has been split into squares and words, and end before the picture is drawn.
+
+**Proved** of the puzzle:
 - Each column's pool holds exactly the letters missing from that column, including repeats.
-- Each pool is sorted by its letters with their accents split off, and is the same whichever rows
-  they belong in. That this order runs from A to Z, with É after E, is only tested.
-- With its letters filled in, the grid still solves to the saying's squares, and the answer is
-  that same saying's text.
-- The saying is the only way to drop the pools' letters so that every word is in the list or the
-  saying. This covers the search, even where its limits cut it short, and the words that are kept
-  from the list. It rests on splitting the list's text into words, which is only tested.
-- Before any hints, no width that was compared gives away fewer words than the chosen one, or as few
-  words and fewer free letters. Each width's given-away words, free letters and number of starters
-  are those of its own puzzle, and a word is a whole word of the saying. Each width is judged with
-  the starters that it was given, though other starters might have given away less.
-- The words of `--show` are filled in wherever they're whole words of the saying, and no others are
-  shown. The saying has each of them, and at least one other. Splitting `--show` into words is only
-  tested, and so is that it's refused for no other reason than those in NOTES.md.
-- Hints and first letters keep the chosen width and every letter that was filled in. Every word
-  that's given away with them is also given away without them.
-- `--first-letters` only fills in the first squares of words. It fills in all the empty ones if that
-  gives away no more words. Otherwise, it only leaves one empty if adding it to those that went in
-  would give away another word.
-- `--hints` keeps any first letters, and adds no more letters than were asked for.
-- From the same chosen puzzle, one more hint keeps the width and every letter that was filled in.
-  That the same puzzle is chosen, whatever the number of hints and with or without first letters,
-  is only tested.
-- When tied widths are ranked, one whose readings were all counted never loses to a higher count, or
-  to one that was cut short.
-- The saying has at most 500 squares. That one of just 500 is allowed is only tested.
+- Each pool is sorted, so its order says nothing about which rows its letters belong in.
+- The solved grid and the answer below it are both the saying.
+- The saying is the only way to drop the letters so that every word is in the list or the saying.
+  That holds even if a search was cut short.
+- The saying has at most 500 squares.
 - The title is the one that was given, and has only printable characters, white space and invisible
-  ones. That no other title is refused is only tested, and so is drawing a form feed or a vertical
-  tab as a space.
+  ones.
+
+**Proved** of the choice of width, before any hints or first letters:
+- No width that was compared gives away fewer words than the chosen one, or as few words and fewer
+  free letters. Each is judged with the starters that it got, though others might give away less.
+- Each width's starters, free letters and given-away words are counted correctly.
+- Among widths that tie on words and free letters, a finished count of competing readings ranks
+  ahead of a higher count, or one that was cut short. That the winner of such a tie is the one drawn
+  is only tested.
+
+**Proved** of shown words, first letters and hints:
+- `--show` fills in its words wherever they're whole words of the saying, and shows no others. The
+  saying has each of them, and at least one other word.
+- First letters and hints keep the chosen width, and every letter that was filled in.
+- Every word that's given away with them is also given away in the copy that has neither. First
+  letters can happen to hide such a word, and `--hints` may then give it away again.
+- `--first-letters` only fills in the first squares of words. It fills in all the empty ones if that
+  gives away no new word. Otherwise, it leaves one empty only if filling it in too would give one
+  away.
+- `--hints` keeps any first letters, and adds no more letters than were asked for.
+- One more hint keeps every letter that was filled in, given the same width and starters. That these
+  stay the same from run to run, whatever the hints and first letters, is only tested.
 
 It's also proved that a run which refuses its saying, title, shown words or word list prints no SVG,
 and neither makes nor changes the `--out` file.
 
-The proofs are about runs that finish. That a run always does, without a panic, is only tested.
-
 **Only tested:**
+- That a run always finishes, without a panic.
 - Turning typed text into the saying's squares and answer, with capitals, accents, white space and
   invisible characters. That includes which squares are letters to pool, and which are printed in
-  place. The proofs start from those squares.
+  place.
+- Splitting the word list and `--show` into words.
+- That nothing is refused without a reason in NOTES.md, so a saying of just 500 squares is allowed.
+- That the pools' order runs from A to Z, with É after E.
 - That the puzzle and its report are the same whichever apostrophe is typed, and that an invisible
   character after an apostrophe makes no difference.
 - That no starter could be left out, as long as no search is cut short, and the count of competing
@@ -144,5 +147,6 @@ The proofs are about runs that finish. That a run always does, without a panic, 
 - Drawing and saving the picture, by reading the SVG back. Generated sayings for that have up to
   100 pieces, with accents, several kinds of apostrophe, hyphens, digits, starters, shown words,
   first letters and hints. The "Filled in:" line is compared with the picture.
+- Drawing a form feed or a vertical tab in a title as a space.
 
 `stet prove --list-claims` lists the claims. The longer proofs about the search are in src/proofs/.
