@@ -478,3 +478,28 @@ test "--first-letters takes no value, and is in the help" with scenarios {
       .contains("--first-letters   fill in each word's first letter")
   })
 }
+
+test "a first letter is left out if the rest of its word would line up in the pools"
+    with scenarios {
+  with_tool(() => {
+    home = "'Home is where the heart is.' --first-letters"
+    expect report_of(home, "home\nis\nwhere\nthe\nheart\n") == [
+      "Width 7, 4 rows. Competing readings: 0. Starter letters: 0.",
+      "First letters: 5.",
+      "Filled in: H___ I_ _____ T__ H____ I_",
+    ]
+  })
+}
+
+test "a word that lines up in the pools is still reported once it has its first letter"
+    with scenarios {
+  with_tool(() => {
+    waste = "'Waste not, want not.' --width 11 --first-letters"
+    expect report_of(waste, "waste\nnot\nwant\n") == [
+      "Width 11, 2 rows. Competing readings: 0. Starter letters: 0.",
+      "This puzzle gives away: WASTE WANT",
+      "First letters: 4.",
+      "Filled in: W____ N__ W___ N__",
+    ]
+  })
+}
