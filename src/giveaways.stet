@@ -55,7 +55,9 @@ pub fn is_given_away(puzzle: Puzzle, word: Word) -> Bool {
 fn is_spelled_out(puzzle: Puzzle, word: Word, places: [Size]) -> Bool {
   proved require places == word.letter_places()
 
-  claim if word.spelling.first() != saying.apostrophe { result == can_be_read_across(puzzle, word) }
+  claim if word.spelling.first() != saying.apostrophe {
+    result == can_be_read_across(puzzle, word, places)
+  }
 
   runs_on = word.start % puzzle.width + word.spelling.size > puzzle.width
   if runs_on or places.size < min_eye_catching_letters { return false }
@@ -84,16 +86,16 @@ pub spec fn leaves_no_choice(puzzle: Puzzle, place: Int) -> Bool {
   }
 }
 
-// The word has three letters or more, is all in one row, and is level in the pools above it.
-pub spec fn can_be_read_across(puzzle: Puzzle, word: Word) -> Bool {
-  word.letter_places().size >= 3
+// The word is all in one row, and these three or more of its letters are level in the pools above.
+pub spec fn can_be_read_across(puzzle: Puzzle, word: Word, places: [Int]) -> Bool {
+  places.size >= 3
     and word.start / puzzle.width == (word.end() - 1) / puzzle.width
-    and any level: Size { is_level(puzzle, word, level) }
+    and any level: Size { is_level(puzzle, word, places, level) }
 }
 
 // Pools rest on the grid, so a level is counted from the end of each.
-pub spec fn is_level(puzzle: Puzzle, word: Word, level: Int) -> Bool {
-  every place in word.letter_places() {
+pub spec fn is_level(puzzle: Puzzle, word: Word, places: [Int], level: Int) -> Bool {
+  every place in places {
     pool = puzzle.pools[place % puzzle.width]
     0 <= level < pool.size and word.spelling.get(place - word.start) == pool[pool.size - 1 - level]
   }
@@ -102,7 +104,11 @@ pub spec fn is_level(puzzle: Puzzle, word: Word, level: Int) -> Bool {
 pub spec fn is_exposed(puzzle: Puzzle, word: Word) -> Bool {
   is_shown = word.letter_places().all(place => puzzle.squares.get(place) is some(:shown(_)))
   has_no_choice = word.letter_places().all(place => leaves_no_choice(puzzle, place))
-  not is_shown and (has_no_choice or can_be_read_across(puzzle, word))
+  empty = word.letter_places().filter(place => puzzle.squares.get(place) is some(:blank(_)))
+  not is_shown
+    and (has_no_choice
+      or can_be_read_across(puzzle, word, word.letter_places())
+      or can_be_read_across(puzzle, word, empty))
 }
 
 pub spec fn letters_exposed(puzzle: Puzzle) -> Int {

@@ -89,10 +89,12 @@ test "the words given away are those with no choice, and those in a line of the 
     })
 
     is_in_one_row = places.all(at => at / width == places[0] / width)
-    is_in_a_line = lines.any(line => places.all(at => line[at % width] == grid[at]))
-    if has_no_choice or (places.size >= 3 and is_in_one_row and is_in_a_line) {
-      expected.push(word)
-    }
+    empty = places.filter(at => not starters.has(at))
+    is_in_a_line = [places, empty].any(squares => {
+      squares.size >= 3 and lines.any(line => squares.all(at => line[at % width] == grid[at]))
+    })
+
+    if has_no_choice or (is_in_one_row and is_in_a_line) { expected.push(word) }
   }
 
   puzzle = started(Puzzle.showing(quote, shown, width), starters)

@@ -179,6 +179,16 @@ fn run(options: Options) {
     }
   }
 
+  // The report is given just the words that the drawn puzzle gives away.
+  claim before summary.of_choice(_, named, _, _) {
+    any read_saying(_) returned said {
+      any picture.draw(drawn, _, _) returned _ {
+        named
+          == said.words.filter(word => giveaways.is_exposed(drawn, word)).map(word => word.text())
+      }
+    }
+  }
+
   // With --first-letters, those go in first, and the other hints follow. Without it, none go in.
   claim before hints.add(unhinted, with_first, _, _) {
     if options.first_letters {

@@ -47,8 +47,35 @@ assert (refused.returncode, refused.stdout) == (1, b""), refused.stderr
 assert f"it has {os.path.getsize('words') - 1} squares" in refused.stderr.decode()
 
 
+def words_in(grid):
+    return list(re.finditer(r"[^\W\d]+(?:'[^\W\d]+)*", re.sub("[’‘´`]", "'", grid)))
+
+
+# Returns the words that a reader gets for nothing. Each pool has its letters by their heights on
+# the page.
+def given_away_by(grid, pools):
+    answer, width = SAYING.upper(), len(pools)
+    heights = {height for pool in pools for height in pool}
+
+    def is_in_a_line(places):
+        return len(places) >= 3 and any(
+            all(pools[at % width].get(height) == answer[at] for at in places) for height in heights
+        )
+
+    found = []
+    for word in words_in(answer):
+        letters = [at for at in range(*word.span()) if answer[at].isalpha()]
+        empty = [at for at in letters if grid[at] == "_"]
+        has_no_choice = all(set(pools[at % width].values()) == {answer[at]} for at in empty)
+        is_in_one_row = letters[0] // width == letters[-1] // width
+        if has_no_choice or (is_in_one_row and (is_in_a_line(letters) or is_in_a_line(empty))):
+            found.append(word[0])
+
+    return found
+
+
 # Checks the picture, and returns its grid, with _ for each empty square, and the report.
-def make(*options):
+def make(*options, shown=()):
     made = subprocess.run(
         [os.environ["PROGRAM"], *options], input=SAYING.encode(), capture_output=True
     )
@@ -75,19 +102,21 @@ def make(*options):
         assert (box.get("fill") == "white") == character.isalpha(), at
 
     pooled = sorted(group(svg, "pools", "text"), key=lambda letter: int(letter.get("y")))
-    for box, letters in zip(top_row, missing):
+    pools = [[letter for letter in pooled if is_over(letter, box)] for box in top_row]
+    for pool, letters in zip(pools, missing):
         letters.sort(key=lambda letter: unicodedata.normalize("NFD", letter))
-        assert [letter.text for letter in pooled if is_over(letter, box)] == letters
+        assert [letter.text for letter in pool] == letters
 
-    return grid, made.stderr.decode()
+    report = made.stderr.decode()
+    named = " ".join(re.findall("This puzzle gives away: (.*)", report)).split()
+    seen = given_away_by(grid, [{letter.get("y"): letter.text for letter in pool} for pool in pools])
+    assert named == [word for word in seen if word not in shown], (named, seen)
+
+    return grid, report
 
 
 def letter_count(text):
     return sum(character.isalpha() for character in text)
-
-
-def words_in(grid):
-    return list(re.finditer(r"[^\W\d]+(?:'[^\W\d]+)*", re.sub("[’‘´`]", "'", grid)))
 
 
 grid, report = make("--words", "words")
@@ -97,7 +126,9 @@ assert starters > 0 and f"Starter letters: {starters}." in report
 # A shorter list needs fewer starters, which leaves more room for hints. They go in until none can.
 with open("words") as words, open("fewer", "w") as fewer:
     fewer.writelines(words.readlines()[:3000])
-grid, report = make("--words", "fewer", "--show", "zoë, don't", "--hints", "999")
+grid, report = make(
+    "--words", "fewer", "--show", "zoë, don't", "--hints", "999", shown=["ZOË", "DON'T"]
+)
 words = [word[0] for word in words_in(grid)]
 assert report.endswith(f"Filled in: {' '.join(words)}\n")
 assert "ZOË" in words and "DON'T" in words
