@@ -1,9 +1,7 @@
 # Notes
 
 ## Open questions
-- Should `--first-letters` be allowed to give a word away? Its ticket asks for each word's first
-  letter "as a hint", and doesn't mention rule 10. So rule 10 is kept, and such a letter is left out:
-  "A stitch in time" usually keeps its A empty, and a longer word can go without its letter too.
+None.
 
 ## Rules that must always hold
 1. Each column's pool holds exactly the letters missing from that column, including repeats.
@@ -24,14 +22,15 @@
 12. Rules 1 and 4 hold with shown words and hints too.
 13. The copy with first letters has the same grid as the copy with no hints, and every letter that's
     filled in there.
-14. A run without `--first-letters` gives the same picture and report as before there was that option.
+14. The report names every word that the picture gives away.
 
 ## Other rules
 - The best width gives away the fewest words. After that, we prefer fewer free letters, then fewer
   competing readings, then a grid of about four rows.
-- A word is given away if its letters are all free, or if it has three or more and can be read
-  straight across the pools. A letter is free if it's a starter or a hint, or if its pool offers no
-  other. A word of two letters, or one that runs on to the next row, isn't counted when it lines up.
+- A word is given away if its letters are all free, or if it's all in one row and lines up. A letter
+  is free if it's a starter or a hint, or if its pool offers no other. A word lines up if all its
+  letters, or just those of its empty squares, are three or more and stand at one level in their
+  pools. One that runs on to the next row isn't counted when it lines up.
 - A word of the saying that the list lacks still counts as a word, and is named in case it's a typo.
 - Words run on from one row to the next, and a space keeps its dark square even at a row's edge.
 - The widths that are compared by default make two to six rows, and are at most 28 columns. A long

@@ -79,8 +79,9 @@ given away, and its letters aren't counted as starters or as free.
 - A **competing reading** is another way to drop the letters that also makes only known words,
   whether or not it makes sense. **Starters** are filled in until there are none.
 - A **free letter** is a starter, or a letter whose pool offers no other.
-- A word is **given away** if all its letters are free, or if it has three or more and can be read
-  straight across the pools.
+- A word is **given away** if all its letters are free. So is one that's all in one row, if it has
+  three or more letters and can be read straight across the pools, or has three or more empty squares
+  whose letters can be. So W____ under a level H E R E gives away WHERE.
 
 The best width gives away the fewest words. Ties go to the fewest free letters, then the fewest
 competing readings, then the grid that's nearest to four rows, and then the narrowest. A count of
@@ -117,6 +118,8 @@ start once the text has been split into squares and words, and end before the pi
 - First letters and hints keep the chosen width, and every letter that was filled in.
 - Every word that's given away with them is also given away in the copy that has neither. First
   letters can happen to hide such a word, and `--hints` may then give it away again.
+- The words that go into the report as given away are just those that the finished puzzle gives away.
+  Printing them is only tested.
 - `--first-letters` only fills in the first squares of words. It fills in all the empty ones if that
   gives away no new word. Otherwise, it leaves one empty only if filling it in too would give one
   away.
@@ -146,7 +149,8 @@ and neither makes nor changes the `--out` file.
 - Which widths are compared, the ties after competing readings, and the report on standard error.
 - Drawing and saving the picture, by reading the SVG back. Generated sayings for that have up to
   100 pieces, with accents, several kinds of apostrophe, hyphens, digits, starters, shown words,
-  first letters and hints. The "Filled in:" line is compared with the picture.
+  first letters and hints. The "Filled in:" line is compared with the picture, and for a saying of
+  500 squares, so are the words that are given away.
 - Drawing a form feed or a vertical tab in a title as a space.
 
 `stet prove --list-claims` lists the claims. The longer proofs about the search are in src/proofs/.

@@ -36,33 +36,32 @@ pub fn given_away_count(puzzle: Puzzle, words: [Word]) -> Size {
 }
 
 pub fn given_away_words(puzzle: Puzzle, words: [Word]) -> List<Text> {
-  proved require every word in words { word.spelling.first() != saying.apostrophe }
-
   claim result == words.filter(word => is_exposed(puzzle, word)).map(word => word.text())
 
   words.filter(word => is_given_away(puzzle, word)).map(word => word.text())
 }
 
 pub fn is_given_away(puzzle: Puzzle, word: Word) -> Bool {
-  claim if word.spelling.first() != saying.apostrophe { result == is_exposed(puzzle, word) }
+  claim result == is_exposed(puzzle, word)
 
   places = word.places()
   if places.all(place => puzzle.squares[place] is :shown(_)) { return false }
-  places.all(place => is_free(puzzle, place)) or is_spelled_out(puzzle, word, places)
-}
-
-// Sorting the pools can happen to leave a word's letters side by side above its squares.
-fn is_spelled_out(puzzle: Puzzle, word: Word, places: [Size]) -> Bool {
-  proved require places == word.letter_places()
-
-  claim if word.spelling.first() != saying.apostrophe {
-    result == can_be_read_across(puzzle, word, places)
-  }
+  if places.all(place => is_free(puzzle, place)) { return true }
 
   runs_on = word.start % puzzle.width + word.spelling.size > puzzle.width
-  if runs_on or places.size < min_eye_catching_letters { return false }
+  if runs_on { return false }
 
-  for level in 0..puzzle.pools[word.start % puzzle.width].size {
+  empty = places.filter(place => puzzle.squares[place] is :blank(_))
+  is_spelled_out(puzzle, word, places) or is_spelled_out(puzzle, word, empty)
+}
+
+// Sorting the pools can happen to leave these letters of a word side by side above their squares.
+fn is_spelled_out(puzzle: Puzzle, word: Word, places: [Size]) -> Bool {
+  claim result == can_be_read_across(puzzle, word, places)
+
+  if places.size < min_eye_catching_letters { return false }
+
+  for level in 0..puzzle.pools[places[0] % puzzle.width].size {
     is_on_level = places.all(place => {
       puzzle.pooled_at(place % puzzle.width, level) == word.spelling[place - word.start]
     })
@@ -86,11 +85,9 @@ pub spec fn leaves_no_choice(puzzle: Puzzle, place: Int) -> Bool {
   }
 }
 
-// The word is all in one row, and these three or more of its letters are level in the pools above.
+// These letters of the word are three or more, and are level in the pools above them.
 pub spec fn can_be_read_across(puzzle: Puzzle, word: Word, places: [Int]) -> Bool {
-  places.size >= 3
-    and word.start / puzzle.width == (word.end() - 1) / puzzle.width
-    and any level: Size { is_level(puzzle, word, places, level) }
+  places.size >= 3 and any level: Size { is_level(puzzle, word, places, level) }
 }
 
 // Pools rest on the grid, so a level is counted from the end of each.
@@ -105,10 +102,10 @@ pub spec fn is_exposed(puzzle: Puzzle, word: Word) -> Bool {
   is_shown = word.letter_places().all(place => puzzle.squares.get(place) is some(:shown(_)))
   has_no_choice = word.letter_places().all(place => leaves_no_choice(puzzle, place))
   empty = word.letter_places().filter(place => puzzle.squares.get(place) is some(:blank(_)))
-  not is_shown
-    and (has_no_choice
-      or can_be_read_across(puzzle, word, word.letter_places())
-      or can_be_read_across(puzzle, word, empty))
+  is_in_one_row = word.start / puzzle.width == (word.end() - 1) / puzzle.width
+  lines_up = can_be_read_across(puzzle, word, word.letter_places())
+    or can_be_read_across(puzzle, word, empty)
+  not is_shown and (has_no_choice or (is_in_one_row and lines_up))
 }
 
 pub spec fn letters_exposed(puzzle: Puzzle) -> Int {

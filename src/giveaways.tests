@@ -38,6 +38,18 @@ test "a word that can be read across the pools is given away" {
   expect given_away("am so", 3) == []
 }
 
+test "a word is given away if the letters of three or more empty squares are level" {
+  // W H E R E    The word's own letters rest on the grid, and the As are above them.
+  // 1 A A A A
+  expect given_away("where 1aaaa", 6, starters: [0]) == ["WHERE", "AAAA"]
+  expect given_away("where 1aaaa", 6, starters: [0, 2]) == ["WHERE"]
+  expect given_away("where 1aaaa", 6, starters: [0, 2, 4]) == []
+}
+
+test "a word with two empty squares is still given away if the pools spell all of it" {
+  expect given_away("zoo zoo aaa", 4, starters: [0]) == ["ZOO", "ZOO"]
+}
+
 test "a word that runs on to the next row can't be read across the pools" {
   // The pools read BCA over YXZ, and both words start in the third column.
   expect given_away("1 abc 1 zyx", 3) == []

@@ -11,8 +11,6 @@ pub data Hinted { puzzle: Puzzle, placed: Count }
 // Places hints one at a time, until there are as many as are wanted or no square can take one.
 // `begun` is the unhinted puzzle with any first letters in, and these hints follow those.
 pub fn add(unhinted: Puzzle, begun: Puzzle, words: [Word], wanted: Count) -> Hinted {
-  proved require every word in words { word.spelling.first() != saying.apostrophe }
-
   // Hints only fill in letters, and no more than were asked for.
   claim result.puzzle.builds_on(begun)
   claim result.placed <= wanted
@@ -43,8 +41,6 @@ pub fn add(unhinted: Puzzle, begun: Puzzle, words: [Word], wanted: Count) -> Hin
 
 // Fills in the first letter of each word, leaving out any that would give away a word.
 pub fn first_letters(unhinted: Puzzle, words: [Word]) -> Hinted {
-  proved require every word in words { word.spelling.first() != saying.apostrophe }
-
   claim result.adds_only_first_letters(unhinted, words)
 
   // A first letter never gives away a word.
@@ -155,7 +151,6 @@ pub proof fn one_more_builds_on(
   more: Count,
 ) {
   require more == wanted + 1
-  require every word in words { word.spelling.first() != saying.apostrophe }
 
   claim if add(unhinted, begun, words, wanted) returns before {
     if add(unhinted, begun, words, more) returns after { after.puzzle.builds_on(before.puzzle) }

@@ -148,10 +148,14 @@ test "a first letter that would give away a word is left out" {
 
   // The W would leave RUN in a line across the pools.
   expect begun_as("Still waters run deep.", 9) == ("S____ ______ R__ D___", 3)
+
+  // The L of LOOK would leave OOK in a line, and the Y would leave all of LOOK in one.
+  expect begun_as("Look before you leap.", 4) == ("____ B_____ ___ L___", 2)
 }
 
 test "a first letter isn't left out for a word that later ones break up" {
-  expect begun_as("Look before you leap.", 4) == ("L___ B_____ Y__ L___", 4)
+  // The W lines up RUN, until the later letters are in.
+  expect begun_as("Still waters run deep.", 8) == ("S____ W_____ R__ D___", 4)
 
   // The A has to be left out, and the W can only go in on a second try.
   expect begun_as("A watched pot never boils.", 9) == ("_ W______ P__ N____ B____", 4)

@@ -355,10 +355,12 @@ test "the number of hints is a whole number from 0 up" with scenarios {
 test "the report names the words that are given away after the hints" with scenarios {
   with_tool(() => {
     // The pools read CAT over DOZY, until the hint takes out the D, and the C falls into its place.
+    // That breaks up CAT, but leaves OZY in a line.
     expect report_of("'cat dozy' --width 4 --hints 1 --compare", "cat\ndozy\n")[1..] == [
       "  * 4     2          0         0             1  CAT DOZY",
       "",
       "Width 4, 2 rows. Competing readings: 0. Starter letters: 0.",
+      "This puzzle gives away: DOZY",
       "Hints: 1 of 1.",
       "Filled in: ___ D___",
     ]
@@ -414,8 +416,8 @@ test "first letters that are starters or shown aren't counted" with scenarios {
   with_tool(() => {
     expect report_of("{hands} --width 5", hands_words + "lake\nmight\n") == [
       "Width 5, 6 rows. Competing readings: 1. Starter letters: 1.",
-      "First letters: 4.",
-      "Filled in: M___ H____ M___ L____ W___",
+      "First letters: 3.",
+      "Filled in: M___ H____ M___ L____ ____",
     ]
 
     borrow = "\"Never borrow Zelda's good scissors.\" --show \"Zelda's\" --first-letters"

@@ -77,7 +77,6 @@ pub fn try_width(quote: Saying, shown: [Word], lexicon: Lexicon, width: Width) -
   }
 
   proof readings.one_reading_is_one_solution(solver, quote, lexicon, puzzle, filled)
-  prove every word in quote.words { word.spelling.first() != saying.apostrophe }
   Trial {
     rivals: solver.rivals(shown_places, limits),
     starters: places.size,

@@ -75,7 +75,7 @@ def given_away_by(grid, pools):
 
 
 # Checks the picture, and returns its grid, with _ for each empty square, and the report.
-def make(*options, shown=()):
+def make(*options, shown_words=()):
     made = subprocess.run(
         [os.environ["PROGRAM"], *options], input=SAYING.encode(), capture_output=True
     )
@@ -110,7 +110,7 @@ def make(*options, shown=()):
     report = made.stderr.decode()
     named = " ".join(re.findall("This puzzle gives away: (.*)", report)).split()
     seen = given_away_by(grid, [{letter.get("y"): letter.text for letter in pool} for pool in pools])
-    assert named == [word for word in seen if word not in shown], (named, seen)
+    assert named == [word for word in seen if word not in shown_words], (named, seen)
 
     return grid, report
 
@@ -127,7 +127,7 @@ assert starters > 0 and f"Starter letters: {starters}." in report
 with open("words") as words, open("fewer", "w") as fewer:
     fewer.writelines(words.readlines()[:3000])
 grid, report = make(
-    "--words", "fewer", "--show", "zoë, don't", "--hints", "999", shown=["ZOË", "DON'T"]
+    "--words", "fewer", "--show", "zoë, don't", "--hints", "999", shown_words=["ZOË", "DON'T"]
 )
 words = [word[0] for word in words_in(grid)]
 assert report.endswith(f"Filled in: {' '.join(words)}\n")
