@@ -505,3 +505,29 @@ test "a word that lines up in the pools is still reported once it has its first 
     ]
   })
 }
+
+test "a --max-width above the usual widths still compares them" with scenarios {
+  typed = "Least said, soonest mended. A stitch in time saves nine. Waste not, want not. "
+    + "A place for everything, and everything in its place. Never go to bed angry."
+  with_tool(() => {
+    expect report_of("'{typed}' " + each("", "--max-width 30"), listed: typed)
+      == ["Width 24, 7 rows. Competing readings: 0. Starter letters: 0."]
+  })
+}
+
+test "a --min-width at the widest of the usual widths compares six" with scenarios {
+  with_tool(() => {
+    least = "'Least said, soonest mended.' --min-width 14 --compare"
+    expect report_of(least, "least\nsaid\nsoonest\nmended\n") == [
+      "width  rows  competing  starters  free letters  words given away",
+      "   14     2          0         0            10  LEAST",
+      " * 15     2          0         0             8  -",
+      "   16     2          0         0             8  -",
+      "   17     2          0         0             8  -",
+      "   18     2          0         0            10  -",
+      "   19     2          0         0            12  SAID SOONEST",
+      "",
+      "Width 15, 2 rows. Competing readings: 0. Starter letters: 0.",
+    ]
+  })
+}
