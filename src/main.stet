@@ -162,8 +162,23 @@ fn run(options: Options) {
     }
   }
 
-  // That's the puzzle that's drawn, apart from the hints that were asked for, which give away no
-  // word.
+  // Nor does any usual width that a --max-width alone allows, so allowing more can't do harm.
+  claim before hints.add(unhinted, _, _, _) {
+    if options.min_width is none and options.max_width is some(at_most) {
+      any read_lexicon(said, _) returned known {
+        any read_shown(_, _) returned asked {
+          every width in widths.to_compare(said.squares.size, none, none) {
+            other = widths.try_width(said, asked, known, width).puzzle
+            width > at_most
+              or giveaways.exposure(unhinted, said.words) <= giveaways.exposure(other, said.words)
+          }
+        }
+      }
+    }
+  }
+
+  // The chosen puzzle is the one that's drawn, apart from the hints that were asked for, which give
+  // away no word.
   claim before picture.draw(drawn, _, _) {
     any read_saying(_) returned said {
       any hints.add(unhinted, with_first, _, wanted) returned made {

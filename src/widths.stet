@@ -126,3 +126,12 @@ fn Trial.flaws(self) -> (Size, Size, (Bool, Size), Size) {
   competing = if @rivals.is_complete { (false, @rivals.count) } else { (true, 0) }
   (@given_away.size, @free_letters, competing, (@puzzle.rows() - ideal_rows).abs())
 }
+
+// The rest is only for claims and proofs.
+
+// With just an upper bound, every usual width that it allows is still compared.
+pub proof fn upper_bound_keeps_usual_widths(square_count: Width, at_most: Width) {
+  claim every width in to_compare(square_count, none, none) {
+    if width <= at_most { to_compare(square_count, none, at_most).has(width) }
+  }
+}

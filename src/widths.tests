@@ -30,6 +30,36 @@ test "the user's bounds replace the usual ones" {
   expect to_compare(8, 9, none) == []
 }
 
+test "an upper bound alone leaves no gaps, and never raises the narrowest width" {
+  for count in 1..=saying.max_squares {
+    usual = to_compare(count, none, none)
+    for high in 1..=count + 1 {
+      widths = to_compare(count, none, high)
+      expect widths.last() == min(high, count) and widths.size == min(high, count) - widths[0] + 1
+      expect if usual.any(width => width > high) {
+        widths[0] <= usual[0]
+      } else {
+        widths[0] == usual[0]
+      }
+    }
+  }
+}
+
+test "a lower bound alone runs to the widest usual width, or from there on has six widths" {
+  for count in 1..=saying.max_squares {
+    widest = to_compare(count, none, none).max() else panic("expected a width")
+    for low in 1..=count + 1 {
+      allowed = to_compare(count, low, count)
+      expect to_compare(count, low, none)
+        == if low < widest {
+          allowed.filter(width => width <= widest)
+        } else {
+          allowed.first_items(6)
+        }
+    }
+  }
+}
+
 test "bounds that can be met always leave a width" (squares: Width, low: Width?, high: Width?) {
   count = 1 + squares % 500
   widths = to_compare(count, low, high)
