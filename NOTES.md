@@ -23,6 +23,8 @@ None.
 13. The copy with first letters has the same grid as the copy with no hints, and every letter that's
     filled in there.
 14. The report names every word that the picture gives away.
+15. A `--max-width` alone, at or above the default's widest, never picks a width that gives away more
+    words than the default's choice. That's judged as rule 6 is.
 
 ## Other rules
 - The best width gives away the fewest words. After that, we prefer fewer free letters, then fewer
@@ -33,9 +35,8 @@ None.
   pools. One that runs on to the next row isn't counted when it lines up.
 - A word of the saying that the list lacks still counts as a word, and is named in case it's a typo.
 - Words run on from one row to the next, and a space keeps its dark square even at a row's edge.
-- The widths that are compared by default make two to six rows, and are at most 28 columns. A long
-  saying gets widths 23 to 28, however many rows that makes, and a very short one starts at 2. No
-  others are tried, even when each of those gives a word away.
+- README.md says which widths are compared. No others are tried, even when each of those gives a word
+  away.
 - A width beyond the saying's length is refused, except as `--max-width`.
 - If every compared width gives away a word, the best is still used. The report names the words that
   this puzzle gives away, and doesn't say that no other could hide them.

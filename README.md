@@ -74,6 +74,20 @@ empty here. A longer word also goes without its letter if taking that out of its
 away some word. With `--hints N` as well, the first letters go in first, and up to N more follow.
 
 ## How the width is chosen
+By default, the widest grid that's compared has two rows, or 28 columns if that's narrower. The
+narrowest is the first that fits in six rows, lowered if need be to make six widths, but never
+below 2. So 30 squares get widths 5 to 15, and a long saying gets 23 to 28. One or two squares get
+just width 1.
+
+| With | The widths that are compared |
+|-|-|
+| `--width N` | Just N. |
+| `--min-width` and `--max-width` | All from the one to the other. |
+| `--max-width N` alone | From the default's narrowest up to N. If N is below the default's widest, they start lower if need be, to make six widths. They still don't start below 2, unless N is 1. |
+| `--min-width N` alone | From N up to the default's widest. If N is at or above that, the six from N upwards. |
+
+They always stop at the saying's length in squares.
+
 Widths are compared with any shown words in, and before any hints. A shown word isn't counted as
 given away, and its letters aren't counted as starters or as free.
 - A **competing reading** is another way to drop the letters that also makes only known words,
@@ -107,6 +121,8 @@ start once the text has been split into squares and words, and end before the pi
 **Proved** of the choice of width, before any hints or first letters:
 - No width that was compared gives away fewer words than the chosen one, or as few words and fewer
   free letters. Each is judged with the starters that it got, though others might give away less.
+- With `--max-width` alone, the same goes for each of the default's widths that it allows. So
+  allowing wider grids never picks one that gives away more words.
 - Each width's starters, free letters and given-away words are counted correctly.
 - Among widths that tie on words and free letters, a finished count of competing readings ranks
   ahead of a higher count, or one that was cut short. That the winner of such a tie is the one drawn

@@ -246,6 +246,10 @@ fn run(options: Options) {
     )
   }
 
+  proof if options.max_width is some(at_most) {
+    widths.upper_bound_keeps_usual_widths(quote.squares.size, at_most)
+  }
+
   trials = cores.map(choices, width => widths.try_width(quote, shown, lexicon, width))
   best = widths.best(trials)
   chosen = trials[best].puzzle

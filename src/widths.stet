@@ -14,7 +14,8 @@ const max_usual_rows = 6
 // Any more columns than this are too small to write in on a printed page.
 const max_usual_width = 28
 
-// A saying that's too long for the usual rows still gets a choice of widths.
+// There's still a choice of widths if a saying is too long for the usual rows, or a bound rules
+// them out.
 const min_choices = 6
 
 // Readings multiply, so a long saying can have too many to count.
@@ -33,14 +34,31 @@ pub data Trial {
 // Returns the widths to compare, given any bounds that the user chose. A grid is never wider than
 // its saying, so the list is empty if `at_least` is.
 pub fn to_compare(square_count: Width, at_least: Width?, at_most: Width?) -> List<Width> {
-  usual_widest = min(square_count.ceil_div(min_usual_rows), max_usual_width)
-  widest = min(at_most else max(usual_widest, at_least else 1), square_count)
-  usual_narrowest = min(square_count.ceil_div(max_usual_rows), widest - min_choices + 1)
-  narrowest = at_least else min(max(usual_narrowest, 2), widest)
+  claim if narrowest_and_widest(square_count, at_least, at_most) returns (low, high) {
+    every width: Width { result.has(width) == (low <= width <= high) }
+  }
 
+  (narrowest, widest) = narrowest_and_widest(square_count, at_least, at_most)
   var widths = List<Width>()
   for width in narrowest..=widest { widths.push(width) }
   widths
+}
+
+fn narrowest_and_widest(square_count: Width, at_least: Width?, at_most: Width?) -> (Width, Width) {
+  usual_widest = min(square_count.ceil_div(min_usual_rows), max_usual_width)
+  widest = if at_most is some(high) {
+    min(high, square_count)
+  } else if at_least is some(low) and low >= usual_widest {
+    low + min(min_choices - 1, square_count - low)
+  } else {
+    usual_widest
+  }
+
+  // An upper bound can lower the narrowest width, but never raises it.
+  top = min(widest, usual_widest)
+  usual_narrowest = min(square_count.ceil_div(max_usual_rows), top - min_choices + 1)
+  narrowest = at_least else min(max(usual_narrowest, 2), top)
+  (narrowest, widest)
 }
 
 pub fn try_width(quote: Saying, shown: [Word], lexicon: Lexicon, width: Width) -> Trial {

@@ -24,7 +24,8 @@ test "the usual widths make two to six rows, and fit on a page" {
 
 test "the user's bounds replace the usual ones" {
   expect to_compare(100, 3, 5) == [3, 4, 5]
-  expect to_compare(100, 40, none) == [40]
+  expect ends(to_compare(100, 40, none)) == (40, 45)
+  expect to_compare(100, Int.max_value(), none) == []
   expect ends(to_compare(100, none, 10)) == (5, 10)
   expect to_compare(8, 7, 1_000_000_000) == [7, 8]
   expect to_compare(8, 9, none) == []
