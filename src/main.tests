@@ -531,3 +531,17 @@ test "a --min-width at the widest of the usual widths compares six" with scenari
     ]
   })
 }
+
+test "a second --show adds to the first, and doesn't excuse it" with scenarios {
+  scissors = "'Never lend Zelda your good scissors.'"
+  with_tool(() => {
+    expect report_of("{scissors} --show Zelda --show scissors", scissors_words) == [
+      "Width 6, 6 rows. Competing readings: 0. Starter letters: 0.",
+      "Filled in: _____ ____ ZELDA ____ ____ SCISSORS",
+    ]
+    expect_refused(
+      "{scissors} --show Zebra --show scissors -w words",
+      refusal(2, "--show asks for what isn't in the saying: ZEBRA"),
+    )
+  })
+}
