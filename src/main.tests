@@ -545,3 +545,40 @@ test "a second --show adds to the first, and doesn't excuse it" with scenarios {
     )
   })
 }
+
+// What a --show may hold, for the saying "Don't go, Zoë".
+table Asked   | typed: Str | has_word: Bool = true {
+  first       | "don’t"
+  second      | "GO,"
+  third       | "zoë"
+  two         | "zoë go"
+  first_half  | "don"
+  second_half | "'t"
+  unprintable | "go\u{7}"
+  empty       | ""         | false
+  marks       | "7 ?"      | false
+}
+
+type FewAsked = List<Asked> where 1 <= it.size <= 4
+
+test "several --show act as one with all their words, unless one has none" (asked: FewAsked)
+    with scenarios {
+  command = "\"Don't go, Zoë\" -w words"
+  with_tool(() => {
+    apart = asked.map(one => shlex.join(["--show", one.typed])).join(" ")
+    together = shlex.join(["--show", asked.map(one => Text(one.typed)).join(" ")])
+    expect run_command("{command} {apart}")
+      == if asked.has(:unprintable) or asked.all(one => one.has_word) {
+        run_command("{command} {together}")
+      } else {
+        refusal(2, "--show has no words")
+      }
+  })
+}
+
+test "for any other option, the last one counts" with scenarios {
+  last = "'cat dog' -w words --width 4 --title Pets --hints 0"
+  with_tool(() => {
+    expect run_command("-w lost --width 2 --title Farm --hints 3 {last}") == run_command(last)
+  })
+}
