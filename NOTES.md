@@ -25,6 +25,7 @@ None.
 14. The report names every word that the picture gives away.
 15. A `--max-width` alone, at or above the default's widest, never picks a width that gives away more
     words than the default's choice. That's judged as rule 6 is.
+16. Every word that any `--show` asks for is filled in, or the run is refused.
 
 ## Other rules
 - The best width gives away the fewest words. After that, we prefer fewer free letters, then fewer
@@ -81,5 +82,6 @@ None.
   if there are none. With `--hints`, it then adds "Hints: 2 of 9.", which doesn't count those.
 - With either of those or `--show`, the report ends with a "Filled in:" line, which has the saying's
   words with `_` for each empty square, and straight apostrophes.
-- If an option is given twice, the last one counts. That goes for `--show` too.
+- Several `--show` options act as one that has all their words, refusals included, but each has to
+  have a word. If any other option is given twice, the last one counts.
 - Everything but the SVG goes to standard error. `--out` never overwrites the word list.

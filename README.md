@@ -51,8 +51,8 @@ The report then ends with the letters that are filled in:
     Filled in: N____ L___ ZELDA Y___ G___ SC______
 
 Shown words go in first, so they can change the width and the starters. Put several in one argument,
-as in `--show "Zelda scissors"`. Each has to be a whole word of the saying, and at least one word
-has to be left to solve.
+as in `--show "Zelda scissors"`, or repeat the option. Each has to be a whole word of the saying, and
+at least one word has to be left to solve.
 
 Hints go in last, so a children's copy with hints has the same grid as the adults' copy without.
 Each goes to the word with the fewest letters filled in. None gives away a word, so there may be
@@ -129,8 +129,8 @@ start once the text has been split into squares and words, and end before the pi
   is only tested.
 
 **Proved** of shown words, first letters and hints:
-- `--show` fills in its words wherever they're whole words of the saying, and shows no others. The
-  saying has each of them, and at least one other word.
+- The words of every `--show` are filled in wherever they're whole words of the saying, and no others
+  are shown. The saying has each of them, and at least one other word.
 - First letters and hints keep the chosen width, and every letter that was filled in.
 - Every word that's given away with them is also given away in the copy that has neither. First
   letters can happen to hide such a word, and `--hints` may then give it away again.
@@ -151,7 +151,7 @@ and neither makes nor changes the `--out` file.
 - Turning typed text into the saying's squares and answer, with capitals, accents, white space and
   invisible characters. That includes which squares are letters to pool, and which are printed in
   place.
-- Splitting the word list and `--show` into words.
+- Collecting each `--show` from the command line, and splitting those and the word list into words.
 - That nothing is refused without a reason in NOTES.md, so a saying of just 500 squares is allowed.
 - That the pools' order runs from A to Z, with É after E.
 - That the puzzle and its report are the same whichever apostrophe is typed, and that an invisible

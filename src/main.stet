@@ -22,7 +22,7 @@ data Options {
   width: Width?,  // use this many columns, and compare no others
   min_width: Width?,  // the narrowest grid to compare
   max_width: Width?,  // the widest grid to compare
-  show: Text?,  // fill in these words of the saying
+  show: List<Text>,  // fill in these words of the saying
   first_letters: Bool,  // fill in each word's first letter, unless that would give away a word
   hints: hints.Count?,  // fill in up to this many more letters, without giving away a word
   compare: Bool,  // show how each width did, on standard error
@@ -77,19 +77,23 @@ fn read_printable(what: Str, argument: Str) -> Text {
   text
 }
 
-fn read_shown(quote: Saying, given: Text?) -> List<Word> {
+fn read_shown(quote: Saying, given: [Text]) -> List<Word> {
   claim if succeeds {
-    if given is some(asked) {
-      any shown_words.find(said, text) returned found {
-        said == quote and text.bytes == system.raw_name_bytes(asked) and result == found
-      }
-    } else {
+    if given.is_empty() {
       result.is_empty()
+    } else {
+      any shown_words.find(said, texts) returned found {
+        said == quote
+          and result == found
+          and texts.size == given.size
+          and every at, text in texts { text.bytes == system.raw_name_bytes(given[at]) }
+      }
     }
   }
 
-  argument = given else return []
-  typed = read_printable("--show", argument)
+  if given.is_empty() { return [] }
+  var typed = List<Text>()
+  for argument in given { typed.push(read_printable("--show", argument)) }
   shown_words.find(quote, typed) catch e {
     fail Failure.bad_input(match e {
       :no_words => "--show has no words"
@@ -217,7 +221,7 @@ fn run(options: Options) {
     }
   }
 
-  // The words that --show asks for are filled in, and no others are shown.
+  // The words that any --show asks for are filled in, and no others are shown.
   claim before picture.draw(drawn, _, _) {
     any read_shown(said, given) returned asked {
       given == options.show and drawn.solves_to(said) and drawn.shows_just(asked)
@@ -272,7 +276,7 @@ fn run(options: Options) {
   io.print_error(summary.of_choice(trials[best], given_away, lexicon.unlisted, shown))
   if options.first_letters { io.print_error("First letters: {begun.placed}.") }
   if options.hints is some(wanted) { io.print_error("Hints: {hinted.placed} of {wanted}.") }
-  if options.show is not none or options.first_letters or options.hints is not none {
+  if not options.show.is_empty() or options.first_letters or options.hints is not none {
     io.print_error(summary.filled_in(hinted.puzzle, quote.words))
   }
 }

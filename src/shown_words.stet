@@ -3,8 +3,8 @@ import ./saying { Saying, Word }
 
 pub type ShowError = no_words | not_in_saying(List<Text>) | every_word
 
-// Returns each word of the saying that's among those that were typed.
-pub fn find(quote: Saying, typed: Str) -> List<Word> {
+// Returns each word of the saying that's among those that were typed. Each text has to have one.
+pub fn find(quote: Saying, typed: [Text]) -> List<Word> {
   // Some words are left to solve.
   claim if succeeds {
     any word in quote.words { not result.has(word) }
@@ -17,16 +17,23 @@ pub fn find(quote: Saying, typed: Str) -> List<Word> {
 
   claim if succeeds {
     every word in quote.words {
-      result.has(word) == typed_words(typed).any(asked => asked.spelling == word.spelling)
+      result.has(word)
+        == typed.any(text => typed_words(text).any(asked => asked.spelling == word.spelling))
     }
   }
 
   claim if succeeds {
-    every asked in typed_words(typed) { result.any(word => word.spelling == asked.spelling) }
+    every text in typed {
+      every asked in typed_words(text) { result.any(word => word.spelling == asked.spelling) }
+    }
   }
 
-  wanted = typed_words(typed)
-  if wanted.is_empty() { fail ShowError.no_words }
+  if typed.any(text => typed_words(text).is_empty()) { fail ShowError.no_words }
+
+  wanted = typed.flat_map(text => typed_words(text))
+  prove every text in typed {
+    every asked in typed_words(text) { wanted.has(asked) }
+  }
 
   missing = wanted.filter(word => not is_among(word, quote.words))
   if not missing.is_empty() {

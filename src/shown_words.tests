@@ -2,7 +2,7 @@ import ./helpers { Apostrophe }
 
 // Returns the position of each shown word's first square.
 fn starts(said: Str, typed: Str) -> List<Size> {
-  find(Saying.parse(said), typed).map(word => word.start)
+  find(Saying.parse(said), [typed]).map(word => word.start)
 }
 
 test "a word is shown wherever it's a whole word of the saying" {
