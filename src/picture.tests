@@ -136,3 +136,22 @@ test "markup in a title or a saying is only text" {
   svg = draw(puzzle_of("<b>", 2), "<b>\u{1}", "<b>")
   expect not svg.contains("<b>") and not svg.contains("\u{1}")
 }
+
+// Returns the lines of the title or the answer, after checking that each has room between the
+// margins for its copies of this emoji, at 1.3 times the font's size.
+fn lines_with_room(svg: Str, group: Str, emoji: Str) -> List<Text> {
+  font_size = number(between(svg, "<g id=\"{group}\"", ">"), "font-size")
+  lines = elements(svg, group, "text").map(line => content(line))
+  for line in lines {
+    expect 13 * font_size * line.count(emoji) <= 10 * (number(svg, "width") - 2 * margin)
+  }
+
+  lines
+}
+
+test "a title with sixteen hearts is wrapped" {
+  hearts = "❤️".repeat(8)
+  svg = draw(puzzle_of("Many hands make light work.", 7), "{hearts} Gran {hearts}", "")
+  expect lines_with_room(svg, "title", "❤️") == ["{hearts} Gran", hearts]
+  expect number(svg, "width") == 544
+}
