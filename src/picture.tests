@@ -155,3 +155,39 @@ test "a title with sixteen hearts is wrapped" {
   expect lines_with_room(svg, "title", "❤️") == ["{hearts} Gran", hearts]
   expect number(svg, "width") == 544
 }
+
+// Each character that Unicode calls an emoji, as it is and with the selector that asks for a
+// picture, and then some that take several characters. Digits and flags' letters only count there.
+fn all_emoji() -> List<Text> {
+  var emoji = List<Text>()
+  ranges = unicode.property_ranges("Emoji") else panic("expected a property")
+  for range in ranges.chunks(2) {
+    for code in range[0]..=range[1] {
+      c = Char.of(u32(code)) else panic("expected a character")
+      if code < 128 { emoji.extend(["{c}\u{fe0f}\u{20e3}", "{c}\u{20e3}"]) }
+      if code >= 128 and c is not '🇦'..='🇿' { emoji.push("{c}") }
+      emoji.push("{c}\u{fe0f}")
+    }
+  }
+
+  emoji + ["🇹🇷", "☝🏽", "❤️\u{200d}🔥", "👁️\u{200d}🗨️", "👨\u{200d}👩\u{200d}👧"]
+}
+
+test "every emoji has room in the title and the answer, on a wider page or on more lines" {
+  puzzle = puzzle_of("Hi", 2)
+  group = each("title", "answer")
+
+  // A font draws emoji apart if it has no picture for them joined.
+  separator = each("", " ", "\u{200d}")
+  for emoji in all_emoji() {
+    text = List.filled(40, emoji).join(separator)
+    svg = if group == "title" { draw(puzzle, text, "") } else { draw(puzzle, "", text) }
+    expect lines_with_room(svg, group, emoji).join(" ") == text
+    if separator == " " { expect number(svg, "width") == 544 }
+  }
+}
+
+test "digits and plain symbols aren't taken for emoji" {
+  plain = each("7", "#", "*", "→", "é").repeat(40)
+  expect text_width(plain, :title) == text_width("A".repeat(40), :title)
+}
