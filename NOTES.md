@@ -45,6 +45,8 @@ None.
   one space, and invisible characters take no square. A control character is refused.
 - A title is refused for any character that a saying would be. It may be empty, or have line breaks
   and tabs. A form feed or a vertical tab in it acts as a space, everywhere in the SVG.
+- An emoji, for the room that it's allowed, is anything that Unicode lists as one, even a bare ❤ or ©.
+  A digit, # or * only counts with an emoji selector or a keycap. Joined emoji each get their room.
 - A saying or a title that isn't UTF-8 is refused in those words, however it was given.
 - A ligature such as ﬁ takes a square for each of its capitals, but ß keeps one, in either case.
 - Digits and symbols are printed in place, like punctuation, and so is an accent with no letter.

@@ -37,6 +37,9 @@ fuller list will catch more competing readings. `--width` fixes the width, and `
 `--max-width` bound those that are compared. The exit code is 1 for a saying that can't make a
 puzzle, 2 for a wrong option, title or word list, and 3 if the puzzle couldn't be written.
 
+A long title or answer is wrapped at its spaces, and a long word widens the page. The fit is an
+estimate, since the viewer picks the font. Each emoji is allowed at least 1.3 times the font's size.
+
 ## Giving readers a hand
 `--show` fills in whole words, such as a name that a newcomer couldn't guess, and `--hints` fills in
 up to that many more letters. They work alone or together:
@@ -167,6 +170,7 @@ and neither makes nor changes the `--out` file.
   100 pieces, with accents, several kinds of apostrophe, hyphens, digits, starters, shown words,
   first letters and hints. The "Filled in:" line is compared with the picture, and for a saying of
   500 squares, so are the words that are given away.
+- That every emoji has its room in the title and the answer.
 - Drawing a form feed or a vertical tab in a title as a space.
 
 `stet prove --list-claims` lists the claims. The longer proofs about the search are in src/proofs/.

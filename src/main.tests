@@ -582,3 +582,12 @@ test "for any other option, the last one counts" with scenarios {
     expect run_command("-w lost --width 2 --title Farm --hints 3 {last}") == run_command(last)
   })
 }
+
+test "a title with emoji leaves the puzzle as it is" with scenarios {
+  hearts = "❤️".repeat(8)
+  with_tool(() => {
+    expect report_of("'Many hands make light work.' --title '{hearts} Gran {hearts}'", hands_words)
+      == ["Width 7, 4 rows. Competing readings: 0. Starter letters: 0."]
+    expect (read_file("p.svg") else "").contains(">{hearts} Gran</text>")
+  })
+}
