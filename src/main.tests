@@ -591,3 +591,14 @@ test "a title with emoji leaves the puzzle as it is" with scenarios {
     expect (read_file("p.svg") else "").contains(">{hearts} Gran</text>")
   })
 }
+
+const turkish_words = "iyi\ndost\nkara\ngünde\nbelli\nolur\n"
+
+test "İ is a capital of i" with scenarios {
+  with_tool(() => {
+    expect report_of("'İyi dost kara günde belli olur.' --show iyi", turkish_words) == [
+      "Width 8, 4 rows. Competing readings: 0. Starter letters: 0.",
+      "Filled in: IYI ____ ____ _____ _____ ____",
+    ]
+  })
+}
