@@ -39,6 +39,17 @@ pub table Apostrophe | typed: Str {
   backtick           | "`"
 }
 
+// The ways to type the letter I.
+pub table LetterI  | typed: Str {
+  small            | "i"
+  capital          | "I"
+  dotless          | "ı"
+  dotted           | "İ"
+  dot_apart        | "I\u{307}"
+  small_dot_apart  | "i\u{307}"
+  dot_after_joiner | "I\u{200d}\u{307}"
+}
+
 // The model of a reader is too slow for long sayings.
 pub type Pieces = List<Piece> where it.size <= 12
 pub type SmallWidth = Int where 1 <= it <= 8

@@ -1,7 +1,7 @@
 // These tests run the real main on a simulated machine.
 import shlex
 import server/scenarios { CommandResult, read_file, run_command, write_file }
-import ./helpers { Apostrophe, Pieces, typed_from, word_list_without }
+import ./helpers { Apostrophe, LetterI, Pieces, typed_from, word_list_without }
 
 const word_list = "a\nbe\ncat\ncot\ndag\ndog\nkind\n"
 
@@ -600,5 +600,21 @@ test "İ is a capital of i" with scenarios {
       "Width 8, 4 rows. Competing readings: 0. Starter letters: 0.",
       "Filled in: IYI ____ ____ _____ _____ ____",
     ]
+  })
+}
+
+test "only the answer shows how an I was typed in the saying, the list or --show" (
+  in_saying: LetterI,
+  in_list: LetterI,
+  in_show: LetterI,
+) with scenarios {
+  plain = "iyi dost kara günde belli olur."
+  typed = plain.replace("i", in_saying.typed)
+  with_tool(() => {
+    write_file("plain", turkish_words)
+    write_file("words", turkish_words.replace("i", in_list.typed))
+    expected = run_command("'{plain}' -w plain --show iyi --compare")
+    expect run_command("'{typed}' -w words --show {in_show.typed}yi --compare")
+      == CommandResult { ..expected, stdout: expected.stdout.replace(plain, typed) }
   })
 }

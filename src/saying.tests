@@ -1,5 +1,5 @@
 import unicode
-import ./helpers { Apostrophe, ManyPieces, plain_words, shown_from, typed_from }
+import ./helpers { Apostrophe, LetterI, ManyPieces, plain_words, shown_from, typed_from }
 
 fn spellings(typed: Str) -> List<Text> { Saying.parse(typed).words.map(word => word.text()) }
 
@@ -161,8 +161,23 @@ test "only letters and their accents are pooled, in any text" (picks: List<u8>, 
 test "a letter takes the same squares in either case" {
   for c in common_chars().filter(c => is_plainly_letter(c) and c != 'ß') {
     squares = Saying.parse("{c}").squares
-    for other in [unicode.upper("{c}"), unicode.lower("{c}")] {
+    singles = [unicode.upper_char(c), unicode.lower_char(c)].map(single => "{single}")
+    for other in singles + [unicode.upper("{c}"), unicode.lower("{c}")] {
       if other != "{c}" { expect Saying.parse(other).squares == squares }
     }
   }
+}
+
+test "İ takes the squares that I would, whatever is around it" (before: List<u8>, after: List<u8>) {
+  start = odd_text(before.first_items(100))
+  end = odd_text(after.first_items(100)).trim_prefix("a")
+  plain = Saying.parse("{start}I{end}").squares
+  for letter in LetterI.all {
+    expect Saying.parse("{start}{letter.typed}{end}").squares == plain
+  }
+}
+
+test "other letters keep a dot, and I keeps other accents" {
+  expect spellings("żi iż i ż ï İ\u{301} İ\u{323} ị\u{307}")
+    == ["ŻI", "IŻ", "I", "Ż", "Ï", "Í", "Ị", "Ị"]
 }
