@@ -49,6 +49,7 @@ None.
   A digit, # or * only counts with an emoji selector or a keycap. Joined emoji each get their room.
 - A saying or a title that isn't UTF-8 is refused in those words, however it was given.
 - A ligature such as ﬁ takes a square for each of its capitals, but ß keeps one, in either case.
+- İ is the letter I, so a dot above an I or an i is dropped, and any other accent on it is kept.
 - Digits and symbols are printed in place, like punctuation, and so is an accent with no letter.
   Unicode says what's a letter, so the º of 350º goes in a pool.
 - Between two letters, each of ' ’ ʼ ‘ ´ and ` is an apostrophe, and part of its word. Anywhere else

@@ -3,7 +3,12 @@
 `dropquote` turns a saying into a drop-quote puzzle for a newsletter. It wraps the saying across a
 grid, and lists each column's letters alphabetically above it, for readers to drop back into the
 right rows. The puzzle is an SVG picture, with punctuation in place and the answer upside down below.
-The pools are in the English alphabet's order, which may not be another language's.
+The pools are in the English alphabet's order, which may not be another language's, and the page is
+laid out from left to right, whatever the script.
+
+The saying's language can't be known, so Turkish İ is the letter I, as i and ı are, even with its dot
+typed separately. That goes for the saying, the word list and `--show`, so words that differ only in
+that dot are one word. The grid, the pools and the report have I, and the answer keeps what was typed.
 
 ## Making a puzzle
 
@@ -152,8 +157,8 @@ and neither makes nor changes the `--out` file.
 **Only tested:**
 - That a run always finishes, without a panic.
 - Turning typed text into the saying's squares and answer, with capitals, accents, white space and
-  invisible characters. That includes which squares are letters to pool, and which are printed in
-  place.
+  invisible characters. That includes which squares are letters to pool, which are printed in place,
+  and that İ is I.
 - Collecting each `--show` from the command line, and splitting those and the word list into words.
 - That nothing is refused without a reason in NOTES.md, so a saying of just 500 squares is allowed.
 - That the pools' order runs from A to Z, with É after E.

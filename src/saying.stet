@@ -124,7 +124,22 @@ fn capitals_of(run: Str) -> Text {
   if not run.chars.any(c => is_letter(c)) { return run }
 
   folded = unicode.fold_simple(unicode.nfd(without_invisibles(run)))
-  unicode.nfc(folded.split_text("ß").map(between => unicode.upper(between)).join("ß"))
+  capitals = folded.split_text("ß").map(between => unicode.upper(between)).join("ß")
+  unicode.nfc(without_dots_on_i(capitals))
+}
+
+// The language can't be known, so Turkish İ is the letter I. The capitals have their accents split
+// off, and another accent may come before the dot.
+fn without_dots_on_i(take capitals: Text) -> Text {
+  if not capitals.contains("\u{307}") { return capitals }
+
+  var kept = "", is_on_i = false
+  for c in capitals.chars {
+    if not is_accent(c) { is_on_i = c == 'I' }
+    if not (is_on_i and c == '\u{307}') { kept.push_char(c) }
+  }
+
+  kept
 }
 
 fn without_invisibles(text: Str) -> Text {

@@ -102,6 +102,19 @@ fn in_capitals(chars: [Char]) -> Text {
   chars.map(c => if c is 'ß' | 'ẞ' { "ß" } else { unicode.upper(unicode.lower("{c}")) }).join("")
 }
 
+// Returns the capitals without any dot that's above an I.
+fn with_plain_i(capitals: Str) -> Text {
+  chars = capitals.char_list()
+  var plain = ""
+  for at, c in chars {
+    is_dot_on_i = c == '\u{307}'
+      and chars[..at].last_where(base => not unicode.category(base).label.starts_with("M")) == 'I'
+    if not is_dot_on_i { plain.push_char(c) }
+  }
+
+  plain
+}
+
 test "the answer and the grid keep all that can be seen of any text" (picks: List<u8>, more: Text) {
   typed = odd_text(picks) + each("", more)
   saying = Saying.parse(typed) catch :unprintable(_) | :too_long(_) { return }
@@ -120,7 +133,7 @@ test "the answer and the grid keep all that can be seen of any text" (picks: Lis
     }
   }
 
-  expect in_capitals(seen_in(solved)) == in_capitals(seen_in(saying.text))
+  expect in_capitals(seen_in(solved)) == with_plain_i(in_capitals(seen_in(saying.text)))
 }
 
 // Unicode calls one apostrophe a letter, and a few letters are invisible.
