@@ -248,6 +248,8 @@ fn Solver.narrow(self, edit choices: List<Frozen<Choice>>, edit steps: Size) -> 
     for index, slot in @slots {
       // The demand still describes the slots that this pass hasn't reached.
       invariant every later in index..choices.size { choices[later] == counted[later] }
+
+      // Narrowing loses no reading.
       invariant every reading: Reading {
         if @uses_stock(reading) and @allows(old choices, reading) { @allows(choices, reading) }
       }
