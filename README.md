@@ -24,7 +24,7 @@ This saves the puzzle, and shows how the widths compared:
       * 8     4          0         0             0  -
         9     4          1         1             3  A
        10     3          0         0             2  -
-       11     3          1         1             5  A
+       11     3          1         1             5  A TIME
        12     3          0         0             4  -
        13     3          1         1             8  IN
        14     2          0         0             4  -
@@ -129,8 +129,8 @@ start once the text has been split into squares and words, and end before the pi
 **Proved** of the choice of width, before any hints or first letters:
 - No width that was compared gives away fewer words than the chosen one, or as few words and fewer
   free letters. Each is judged with the starters that it got, though others might give away less.
-- With `--max-width` alone, the same goes for each of the default's widths that it allows. So
-  allowing wider grids never picks one that gives away more words.
+- With `--max-width` alone, the same goes for each of the default's widths that it allows. So one at
+  or above the default's widest never picks a width that gives away more words than the default does.
 - Each width's starters, free letters and given-away words are counted correctly.
 - Among widths that tie on words and free letters, a finished count of competing readings ranks
   ahead of a higher count, or one that was cut short. That the winner of such a tie is the one drawn

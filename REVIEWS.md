@@ -1,4 +1,5 @@
 # Reviews
+The owner has since settled questions 1 to 10 below. NOTES.md and README.md have today's rules.
 
 ## 2027-01-07, after `--first-letters`
 **No bug found.** These were tried on the built program:
