@@ -618,3 +618,79 @@ test "only the answer shows how an I was typed in the saying, the list or --show
       == CommandResult { ..expected, stdout: expected.stdout.replace(plain, typed) }
   })
 }
+
+const dont_fret_picture: [u8] = embed "golden/dont_fret.svg"
+
+test "a whole picture is as it should be, byte for byte" with scenarios {
+  with_tool(() => {
+    write_file("words", "don't\nfret\n")
+    made = run_command(
+      "-w words --width 6 --show zoë --hints 1 --title 'Gran\u{c}& Co'",
+      input: "Don't  fret,\nZoë!\n",
+    )
+    expect made.exit_code == 0 and made.stdout.bytes == dont_fret_picture
+    expect made.stderr.lines() == [
+      "Width 6, 3 rows. Competing readings: 0. Starter letters: 0.",
+      "Hints: 1 of 1.",
+      "Filled in: D__'_ ____ ZOË",
+    ]
+  })
+}
+
+test "a report with every kind of line has them in order" with scenarios {
+  pair = "'Never lend Zelda a pair of your good scissors.'"
+  options = "--min-width 17 --max-width 18 --show Zelda --first-letters --hints 2 --compare"
+  with_tool(() => {
+    expect report_of("{pair} {options}", "never\nlend\na\npair\nof\nyour\ngood\n") == [
+      "width  rows  competing  starters  free letters  words given away",
+      " * 17     3          0         0             5  YOUR",
+      "   18     3          0         0             8  YOUR GOOD",
+      "",
+      "Width 17, 3 rows. Competing readings: 0. Starter letters: 0.",
+      "This puzzle gives away: YOUR",
+      "Not in the word list: SCISSORS",
+      "First letters: 5.",
+      "Hints: 2 of 2.",
+      "Filled in: N____ L___ ZELDA _ P___ _F Y___ G___ _C______",
+    ]
+  })
+}
+
+test "a --max-width below the usual widest starts lower, to compare six" with scenarios {
+  with_tool(() => {
+    least = "'Least said, soonest mended.' --max-width 8 --hints 0 --compare"
+    expect report_of(least, "least\nsaid\nsoonest\nmended\n") == [
+      "width  rows  competing  starters  free letters  words given away",
+      "    3     9          0         0             0  -",
+      "    4     7          0         0             0  -",
+      "    5     6          0         0             0  -",
+      "  * 6     5          0         0             0  -",
+      "    7     4          0         0             1  -",
+      "    8     4          0         0             1  -",
+      "",
+      "Width 6, 5 rows. Competing readings: 0. Starter letters: 0.",
+      "Hints: 0 of 0.",
+      "Filled in: _____ ____ _______ ______",
+    ]
+  })
+}
+
+test "the count of competing readings stops at 1,000" with scenarios {
+  with_tool(() => {
+    expect report_of("'ab cd ef gh ij kl mn' --width 3", "ab\n")[0]
+      .starts_with("Width 3, 7 rows. Competing readings: 1000+.")
+  })
+}
+
+test "a sum, a width beyond the saying and an --out that won't do are each refused" with scenarios {
+  with_tool(() => {
+    write_file("words", "be\nkind\n")
+    expect run_command("'1 + 1 = 2' -w words") == refusal(1, "the saying has no letters")
+    expect run_command("'Be kind.' --min-width 9 -w words")
+      == refusal(1, "the saying is too short for that width: it has 8 squares")
+    expect run_command("'Be kind.' -w words -o ./words")
+      == refusal(2, "--out would overwrite the word list")
+    expect run_command("'Be kind.' -w words -o missing/p.svg")
+      == refusal(3, "the puzzle couldn't be written: \"missing/p.svg\": no such file or folder")
+  })
+}
