@@ -5,74 +5,73 @@ import ./saying { Word }
 
 pub type Count = Int where it >= 0
 
-// A hint's square is a starter's, since a reader can't tell them apart.
-pub data Hinted { puzzle: Puzzle, placed: Count }
+// The hints that the maker asked for: first letters, and then up to `more` others.
+pub data Request { first_letters: Bool = false, more: Count? = none }
 
-// Places hints one at a time, until there are as many as are wanted or no square can take one.
-// `begun` is the unhinted puzzle with any first letters in, and these hints follow those.
-pub fn add(unhinted: Puzzle, begun: Puzzle, words: [Word], wanted: Count) -> Hinted {
-  // Hints only fill in letters, and no more than were asked for.
-  claim result.puzzle.builds_on(begun)
-  claim result.placed <= wanted
-    and starter_count(result.puzzle) == starter_count(begun) + result.placed
-  claim if wanted == 0 { result.puzzle == begun }
+// A hint's square is a starter's, since a reader can't tell them apart.
+pub data Hinted {
+  puzzle: Puzzle,
+  // How many squares each kind of hint filled in.
+  first_letters: Count,
+  more: Count,
+}
+
+// Fills in any first letters that were asked for, and then the other hints.
+pub fn add(unhinted: Puzzle, words: [Word], request: Request) -> Hinted {
+  spec first = if request.first_letters { with_first_letters(unhinted, words) } else { unhinted }
+
+  // Hints only fill in letters, and the others follow the first letters.
+  claim result.puzzle.builds_on(unhinted) and result.puzzle.builds_on(first)
+  claim result.puzzle
+    == after_hints(first, words, hidden_words(unhinted, words), request.more else 0)
+  claim if (request.more else 0) == 0 { result.puzzle == first }
+
+  // Both kinds are counted correctly, and there are no more than were asked for.
+  claim starter_count(first) == starter_count(unhinted) + result.first_letters
+  claim starter_count(result.puzzle) == starter_count(first) + result.more
+  claim result.more <= (request.more else 0)
 
   // A hint never gives away a word.
-  claim if exposes_no_more(begun, unhinted, words) {
-    exposes_no_more(result.puzzle, unhinted, words)
-  }
+  claim exposes_no_more(result.puzzle, unhinted, words)
 
-  claim result.puzzle == after_hints(unhinted, begun, words, wanted)
-
-  hidden = hidden_words(unhinted, words)
-  var puzzle = copy begun, placed = 0
-  while placed < wanted {
-    invariant puzzle == begun or every word in hidden { not giveaways.is_exposed(puzzle, word) }
-    invariant puzzle == after_hints(unhinted, begun, words, placed)
-
-    place = next_place(puzzle, words, hidden) else break
-    puzzle = puzzle.with_starter(place)
-    placed += 1
-  }
-
-  proof stays_stopped(unhinted, begun, words, placed, wanted)
-  Hinted { puzzle, placed }
+  begun = if request.first_letters { with_first_letters(unhinted, words) } else { unhinted }
+  puzzle = with_more(begun, words, hidden_words(unhinted, words), request.more else 0)
+  Hinted { first_letters: added_count(begun, unhinted), more: added_count(puzzle, begun), puzzle }
 }
 
 // Fills in the first letter of each word, leaving out any that would give away a word.
-pub fn first_letters(unhinted: Puzzle, words: [Word]) -> Hinted {
-  claim result.adds_only_first_letters(unhinted, words)
+pub fn with_first_letters(unhinted: Puzzle, words: [Word]) -> Puzzle {
+  claim adds_only_first_letters(result, unhinted, words)
 
   // A first letter never gives away a word.
-  claim exposes_no_more(result.puzzle, unhinted, words)
+  claim exposes_no_more(result, unhinted, words)
 
   // One is only left out if filling it in as well would give away a word.
   claim every word in words {
-    if result.puzzle.squares.get(word.start) is some(:blank(_)) {
-      not exposes_no_more(result.puzzle.with_starter(word.start), unhinted, words)
+    if result.squares.get(word.start) is some(:blank(_)) {
+      not exposes_no_more(result.with_starter(word.start), unhinted, words)
     }
   }
 
   // None is left out if they can all go in together.
-  claim if every_first_letter(unhinted, words) returns all_in {
-    if exposes_no_more(all_in.puzzle, unhinted, words) { result == all_in }
+  claim if with_every_first_letter(unhinted, words) returns all_in {
+    if exposes_no_more(all_in, unhinted, words) { result == all_in }
   }
 
   hidden = hidden_words(unhinted, words)
 
   // One letter can line a word up in the pools and a later one break it up, so the finished puzzle
   // is judged first.
-  full = every_first_letter(unhinted, words)
-  if keeps_hidden(full.puzzle, hidden) { return full }
+  full = with_every_first_letter(unhinted, words)
+  if keeps_hidden(full, hidden) { return full }
 
   // For the same reason, a letter that's passed over is tried again once others are in.
-  var puzzle = copy unhinted, placed = 0
+  var puzzle = copy unhinted
   loop {
-    placed_before = placed
+    var has_changed = false
     for done, word in words {
       invariant exposes_no_more(puzzle, unhinted, words)
-      invariant placed >= placed_before
-      invariant if placed == placed_before {
+      invariant if not has_changed {
         every earlier in words[..done] {
           if puzzle.squares.get(earlier.start) is some(:blank(_)) {
             not exposes_no_more(puzzle.with_starter(earlier.start), unhinted, words)
@@ -84,28 +83,52 @@ pub fn first_letters(unhinted: Puzzle, words: [Word]) -> Hinted {
       hinted = puzzle.with_starter(word.start)
       if keeps_hidden(hinted, hidden) {
         puzzle = hinted
-        placed += 1
+        has_changed = true
       }
     }
 
-    if placed == placed_before { return Hinted { puzzle, placed } }
+    if not has_changed { return puzzle }
   }
 }
 
-fn every_first_letter(unhinted: Puzzle, words: [Word]) -> Hinted {
-  claim result.adds_only_first_letters(unhinted, words)
-  claim every word in words { result.puzzle.squares.get(word.start) is not some(:blank(_)) }
+fn with_every_first_letter(unhinted: Puzzle, words: [Word]) -> Puzzle {
+  claim adds_only_first_letters(result, unhinted, words)
+  claim every word in words { result.squares.get(word.start) is not some(:blank(_)) }
 
-  var puzzle = copy unhinted, placed = 0
+  var puzzle = copy unhinted
   for word in words {
-    if puzzle.squares[word.start] is not :blank(_) { continue }
-    puzzle = puzzle.with_starter(word.start)
+    if puzzle.squares[word.start] is :blank(_) { puzzle = puzzle.with_starter(word.start) }
+  }
+
+  puzzle
+}
+
+// Places hints one at a time, until there are as many as are wanted or no square can take one.
+fn with_more(begun: Puzzle, words: [Word], hidden: [Word], wanted: Count) -> Puzzle {
+  claim result.builds_on(begun) and starter_count(result) <= starter_count(begun) + wanted
+  claim result == begun or every word in hidden { not giveaways.is_exposed(result, word) }
+  claim result == after_hints(begun, words, hidden, wanted)
+
+  var puzzle = copy begun, placed = 0
+  while placed < wanted {
+    invariant puzzle == begun or every word in hidden { not giveaways.is_exposed(puzzle, word) }
+    invariant puzzle == after_hints(begun, words, hidden, placed)
+
+    place = next_place(puzzle, words, hidden) else break
+    puzzle = puzzle.with_starter(place)
     placed += 1
   }
 
-  Hinted { puzzle, placed }
+  proof stays_stopped(begun, words, hidden, placed, wanted)
+  puzzle
 }
 
+fn added_count(after: Puzzle, before: Puzzle) -> Count {
+  after.squares.count(square => square is :starter(_))
+    - before.squares.count(square => square is :starter(_))
+}
+
+// Returns the words that no hint may give away, which are those that aren't given away without any.
 fn hidden_words(puzzle: Puzzle, words: [Word]) -> List<Word> {
   words.filter(word => not giveaways.is_given_away(puzzle, word))
 }
@@ -129,7 +152,6 @@ fn priority(puzzle: Puzzle, word: Word) -> (Int, Int) {
   (places.count(place => puzzle.squares[place] is not :blank(_)), -places.size)
 }
 
-// `hidden` has the words that weren't given away before the first hint.
 fn can_take_hint(puzzle: Puzzle, place: Size, hidden: [Word]) -> Bool {
   if puzzle.squares[place] is not :blank(_) or giveaways.is_free(puzzle, place) { return false }
 
@@ -143,17 +165,12 @@ fn keeps_hidden(puzzle: Puzzle, hidden: [Word]) -> Bool {
 // The rest is only for claims and proofs.
 
 // The puzzle with one more hint has the same width, and every letter filled in that it had before.
-pub proof fn one_more_builds_on(
-  unhinted: Puzzle,
-  begun: Puzzle,
-  words: [Word],
-  wanted: Count,
-  more: Count,
-) {
-  require more == wanted + 1
+pub proof fn one_more_builds_on(unhinted: Puzzle, words: [Word], request: Request, next: Request) {
+  require next.first_letters == request.first_letters
+  require (next.more else 0) == (request.more else 0) + 1
 
-  claim if add(unhinted, begun, words, wanted) returns before {
-    if add(unhinted, begun, words, more) returns after { after.puzzle.builds_on(before.puzzle) }
+  claim if add(unhinted, words, request) returns before {
+    if add(unhinted, words, next) returns after { after.puzzle.builds_on(before.puzzle) }
   }
 }
 
@@ -164,14 +181,11 @@ spec fn exposes_no_more(puzzle: Puzzle, unhinted: Puzzle, words: [Word]) -> Bool
   }
 }
 
-// True if this is the unhinted puzzle with `placed` more squares filled in, each the first of a
-// word.
-pub spec fn Hinted.adds_only_first_letters(self, unhinted: Puzzle, words: [Word]) -> Bool {
-  @puzzle.builds_on(unhinted)
-    and starter_count(@puzzle) == starter_count(unhinted) + @placed
-    and every at, square in @puzzle.squares {
-      square == unhinted.squares[at] or words.any(word => word.start == at)
-    }
+// True if the puzzle is the unhinted one with more squares filled in, each the first of a word.
+spec fn adds_only_first_letters(puzzle: Puzzle, unhinted: Puzzle, words: [Word]) -> Bool {
+  puzzle.builds_on(unhinted) and every at, square in puzzle.squares {
+    square == unhinted.squares[at] or words.any(word => word.start == at)
+  }
 }
 
 spec fn starter_count(puzzle: Puzzle) -> Int {
@@ -179,22 +193,21 @@ spec fn starter_count(puzzle: Puzzle) -> Int {
 }
 
 // Each hint is chosen without regard to how many are wanted.
-spec fn after_hints(unhinted: Puzzle, begun: Puzzle, words: [Word], count: Int) -> Puzzle {
+spec fn after_hints(begun: Puzzle, words: [Word], hidden: [Word], count: Int) -> Puzzle {
   if count <= 0 { return begun }
 
-  fewer = after_hints(unhinted, begun, words, count - 1)
-  place = next_place(fewer, words, hidden_words(unhinted, words)) else return fewer
+  fewer = after_hints(begun, words, hidden, count - 1)
+  place = next_place(fewer, words, hidden) else return fewer
   fewer.with_starter(place)
 }
 
-proof fn stays_stopped(unhinted: Puzzle, begun: Puzzle, words: [Word], placed: Int, wanted: Int) {
+proof fn stays_stopped(begun: Puzzle, words: [Word], hidden: [Word], placed: Int, wanted: Int) {
   require 0 <= placed <= wanted
   require placed == wanted
-    or after_hints(unhinted, begun, words, placed + 1)
-      == after_hints(unhinted, begun, words, placed)
+    or after_hints(begun, words, hidden, placed + 1) == after_hints(begun, words, hidden, placed)
   decreases wanted
 
-  claim after_hints(unhinted, begun, words, wanted) == after_hints(unhinted, begun, words, placed)
+  claim after_hints(begun, words, hidden, wanted) == after_hints(begun, words, hidden, placed)
 
-  if wanted > placed { stays_stopped(unhinted, begun, words, placed, wanted - 1) }
+  if wanted > placed { stays_stopped(begun, words, hidden, placed, wanted - 1) }
 }

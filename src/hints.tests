@@ -14,7 +14,7 @@ fn hint_order(typed: Str, width: Width, starters: [Size] = []) -> List<Size> {
   bare = started(puzzle_of(typed, width), starters)
   var order = List<Size>()
   for wanted in 1..=bare.squares.size {
-    for at, square in add(bare, bare, words, wanted).puzzle.squares {
+    for at, square in add(bare, words, Request { more: wanted }).puzzle.squares {
       if square != bare.squares[at] { _ = order.push_unique(at) }
     }
   }
@@ -49,10 +49,11 @@ test "a hint isn't placed if the pools would then spell a word" {
 }
 
 // A slow model, which follows the rules as the ticket words them.
-fn model(unhinted: Puzzle, begun: Puzzle, words: [Word], wanted: Count) -> Hinted {
+fn model(unhinted: Puzzle, words: [Word], request: Request) -> Hinted {
   before = given_away(unhinted, words)
-  var made = Hinted { puzzle: begun, placed: 0 }
-  while made.placed < wanted {
+  first = if request.first_letters { model_first_letters(unhinted, words) } else { [] }
+  var made = Hinted { puzzle: started(unhinted, first), first_letters: first.size, more: 0 }
+  while made.more < (request.more else 0) {
     puzzle = made.puzzle
     var candidates = List<(Int, Int, Int, Size)>()
     for number, word in words {
@@ -68,7 +69,7 @@ fn model(unhinted: Puzzle, begun: Puzzle, words: [Word], wanted: Count) -> Hinte
     }
 
     (_, _, _, place) = candidates.min() else break
-    made = Hinted { puzzle: puzzle.with_starter(place), placed: made.placed + 1 }
+    made = Hinted { ..made, puzzle: puzzle.with_starter(place), more: made.more + 1 }
   }
 
   made
@@ -91,16 +92,15 @@ test "hints match the model's, give nothing away, and build on each other" (
 ) {
   quote = Saying.parse(typed_from(pieces))
   unhinted = unhinted_from(pieces, width, given, picked)
-  begun = if each(false, true) { first_letters(unhinted, quote.words).puzzle } else { unhinted }
-
   wanted = Int(some_hints) % 40
-  made = add(unhinted, begun, quote.words, wanted)
-  expect made == model(unhinted, begun, quote.words, wanted)
+  request = Request { first_letters: each(false, true), more: wanted }
+  made = add(unhinted, quote.words, request)
+  expect made == model(unhinted, quote.words, request)
 
   before = given_away(unhinted, quote.words)
   expect given_away(made.puzzle, quote.words).all(word => before.has(word))
 
-  more = add(unhinted, begun, quote.words, wanted + 1).puzzle
+  more = add(unhinted, quote.words, Request { ..request, more: wanted + 1 }).puzzle
   expect more.width == width
   for at, square in made.puzzle.squares {
     if square is not :blank(_) { expect more.squares[at] == square }
@@ -117,16 +117,16 @@ test "with shown words and hints, the saying is still the only solution" (
   listed = word_list_without(omitted)
   lexicon = Lexicon(quote, listed.join("\n"))
   unhinted = widths.try_width(quote, words_from(quote, picked), lexicon, width).puzzle
-  begun = if each(false, true) { first_letters(unhinted, quote.words).puzzle } else { unhinted }
-  hinted = add(unhinted, begun, quote.words, each(0, 1, Int.max_value())).puzzle
+  request = Request { first_letters: each(false, true), more: each(0, 1, Int.max_value()) }
+  hinted = add(unhinted, quote.words, request).puzzle
   expect other_readings(hinted, listed) == []
 }
 
 // Returns the saying's words with their first letters in, and how many were placed.
 fn begun_as(typed: Str, width: Width, starters: [Size] = []) -> (Text, Count) {
   words = Saying.parse(typed).words
-  made = first_letters(started(puzzle_of(typed, width), starters), words)
-  (summary.filled_in(made.puzzle, words).trim_prefix("Filled in: "), made.placed)
+  made = add(started(puzzle_of(typed, width), starters), words, Request { first_letters: true })
+  (summary.filled_in(made.puzzle, words).trim_prefix("Filled in: "), made.first_letters)
 }
 
 test "each word gets its first letter, unless that's filled in already" {
@@ -168,15 +168,16 @@ test "the hints that follow are judged against the puzzle before its first lette
   // The pools spell a word until the first letters are in, and the A lines it up again.
   words = Saying.parse("car are too").words
   bare = puzzle_of("car are too", 3)
-  begun = first_letters(bare, words).puzzle
-  hinted = add(bare, begun, words, 1).puzzle
+  begun = with_first_letters(bare, words)
+  hinted = add(bare, words, Request { first_letters: true, more: 1 }).puzzle
   expect summary.filled_in(hinted, words) == "Filled in: CA_ A__ T__"
   expect given_away(begun, words) == []
   expect given_away(hinted, words) == given_away(bare, words)
 }
 
-// A slow model, which makes a new puzzle for each set of first letters that it considers.
-fn model_first_letters(unhinted: Puzzle, words: [Word]) -> Hinted {
+// A slow model, which makes a new puzzle for each set of first letters that it considers. Returns
+// the squares that it fills in.
+fn model_first_letters(unhinted: Puzzle, words: [Word]) -> List<Size> {
   before = given_away(unhinted, words)
   empty = words.map(word => word.places()[0]).filter(at => unhinted.squares[at] is :blank(_))
   var chosen = copy empty
@@ -194,7 +195,7 @@ fn model_first_letters(unhinted: Puzzle, words: [Word]) -> Hinted {
     }
   }
 
-  Hinted { puzzle: started(unhinted, chosen), placed: chosen.size }
+  chosen
 }
 
 test "first letters match the model's, give nothing away, and keep what was filled in" (
@@ -205,8 +206,9 @@ test "first letters match the model's, give nothing away, and keep what was fill
 ) {
   quote = Saying.parse(typed_from(pieces))
   unhinted = unhinted_from(pieces, width, given, picked)
-  made = first_letters(unhinted, quote.words)
-  expect made == model_first_letters(unhinted, quote.words)
+  request = Request { first_letters: true }
+  made = add(unhinted, quote.words, request)
+  expect made == model(unhinted, quote.words, request)
 
   before = given_away(unhinted, quote.words)
   expect given_away(made.puzzle, quote.words).all(word => before.has(word))

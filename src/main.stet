@@ -5,7 +5,7 @@ import io
 import system
 import unicode
 import ./giveaways
-import ./hints { Hinted }
+import ./hints
 import ./lexicon { Lexicon }
 import ./picture
 import ./puzzle { Width }
@@ -153,7 +153,7 @@ fn run(options: Options) {
 
   // Before its hints, no width that was to be compared makes a puzzle that gives away fewer words,
   // or as few words and fewer letters.
-  claim before hints.add(unhinted, _, _, _) {
+  claim before hints.add(unhinted, _, _) {
     any read_lexicon(said, _) returned known {
       any widths.to_compare(_, _, _) returned compared {
         any read_shown(_, _) returned asked {
@@ -167,7 +167,7 @@ fn run(options: Options) {
   }
 
   // Nor does any usual width that a --max-width alone allows, so allowing more can't do harm.
-  claim before hints.add(unhinted, _, _, _) {
+  claim before hints.add(unhinted, _, _) {
     if options.min_width is none and options.max_width is some(at_most) {
       any read_lexicon(said, _) returned known {
         any read_shown(_, _) returned asked {
@@ -185,12 +185,11 @@ fn run(options: Options) {
   // away no word.
   claim before picture.draw(drawn, _, _) {
     any read_saying(_) returned said {
-      any hints.add(unhinted, with_first, _, wanted) returned made {
+      any hints.add(unhinted, words, request) returned made {
         drawn == made.puzzle
-          and wanted == (options.hints else 0)
+          and words == said.words
+          and request == hints.Request { first_letters: options.first_letters, more: options.hints }
           and drawn.builds_on(unhinted)
-          and drawn.builds_on(with_first)
-          and (wanted > 0 or drawn == with_first)
           and every word in said.words {
             if giveaways.is_exposed(drawn, word) { giveaways.is_exposed(unhinted, word) }
           }
@@ -209,15 +208,17 @@ fn run(options: Options) {
   }
 
   // With --first-letters, those go in first, and the other hints follow. Without it, none go in.
-  claim before hints.add(unhinted, with_first, _, _) {
-    if options.first_letters {
-      any read_saying(_) returned said {
-        any hints.first_letters(given, words) returned made {
-          given == unhinted and words == said.words and with_first == made.puzzle
+  claim before picture.draw(drawn, _, _) {
+    any read_saying(_) returned said {
+      any hints.add(unhinted, _, _) returned _ {
+        begun = if options.first_letters {
+          hints.with_first_letters(unhinted, said.words)
+        } else {
+          unhinted
         }
+
+        drawn.builds_on(begun) and ((options.hints else 0) > 0 or drawn == begun)
       }
-    } else {
-      with_first == unhinted
     }
   }
 
@@ -257,13 +258,8 @@ fn run(options: Options) {
   trials = cores.map(choices, width => widths.try_width(quote, shown, lexicon, width))
   best = widths.best(trials)
   chosen = trials[best].puzzle
-  begun = if options.first_letters {
-    hints.first_letters(chosen, quote.words)
-  } else {
-    Hinted { puzzle: chosen, placed: 0 }
-  }
-
-  hinted = hints.add(chosen, begun.puzzle, quote.words, options.hints else 0)
+  request = hints.Request { first_letters: options.first_letters, more: options.hints }
+  hinted = hints.add(chosen, quote.words, request)
   proof readings.filling_keeps_one_solution(quote, lexicon, chosen, hinted.puzzle)
   proof readings.saying_is_a_solution(quote, lexicon, hinted.puzzle)
   svg = picture.draw(hinted.puzzle, title, quote.text)
@@ -274,8 +270,8 @@ fn run(options: Options) {
   if options.compare { io.print_error(summary.comparison(trials, best)) }
   given_away = giveaways.given_away_words(hinted.puzzle, quote.words)
   io.print_error(summary.of_choice(trials[best], given_away, lexicon.unlisted, shown))
-  if options.first_letters { io.print_error("First letters: {begun.placed}.") }
-  if options.hints is some(wanted) { io.print_error("Hints: {hinted.placed} of {wanted}.") }
+  if options.first_letters { io.print_error("First letters: {hinted.first_letters}.") }
+  if options.hints is some(wanted) { io.print_error("Hints: {hinted.more} of {wanted}.") }
   if not options.show.is_empty() or options.first_letters or options.hints is not none {
     io.print_error(summary.filled_in(hinted.puzzle, quote.words))
   }

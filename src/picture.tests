@@ -103,8 +103,8 @@ test "the picture has just the letters that the report says are filled in" (
 ) {
   quote = Saying.parse(typed_from(pieces))
   bare = Puzzle.showing(quote, words_from(quote, picked), width)
-  begun = if each(false, true) { hints.first_letters(bare, quote.words).puzzle } else { bare }
-  hinted = hints.add(bare, begun, quote.words, wanted).puzzle
+  request = hints.Request { first_letters: each(false, true), more: Int(wanted) }
+  hinted = hints.add(bare, quote.words, request).puzzle
   svg = draw(hinted, "Title", quote.text)
 
   // An empty square stands in a word as a letter does.
