@@ -1,6 +1,5 @@
 // The command: reads a saying, and prints or saves its drop-quote puzzle.
 import cli
-import cores
 import io
 import system
 import unicode
@@ -123,6 +122,27 @@ fn protect_word_list(word_list: Path, out: Path) {
   }
 }
 
+fn allowed_widths(options: Options, quote: Saying) -> List<Width> {
+  size = quote.squares.size
+  at_least = options.width else options.min_width
+  at_most = options.width else options.max_width
+  allowed = widths.to_compare(size, at_least, at_most)
+  if allowed.is_empty() {
+    fail Failure.bad_saying(
+      "the saying is too short for that width: it has {size.with_noun("square", "squares")}"
+    )
+  }
+
+  proof if options.max_width is some(high) { widths.upper_bound_keeps_usual_widths(size, high) }
+  allowed
+}
+
+fn save_or_print(svg: Str, out: cli.File?) {
+  io.save_or_print(out?.path(), add => add(svg)) catch e {
+    fail Failure.write_failed("the puzzle couldn't be written: {e}")
+  }
+}
+
 fn run(options: Options) {
   // The grid that's drawn and the answer below it are both the saying that was read.
   claim before picture.draw(drawn, _, answer) {
@@ -240,36 +260,20 @@ fn run(options: Options) {
   shown = read_shown(quote, options.show)
   lexicon = read_lexicon(quote, options.words.path())
 
-  choices = widths.to_compare(
-    quote.squares.size,
-    options.width else options.min_width,
-    options.width else options.max_width,
-  )
-  if choices.is_empty() {
-    fail Failure.bad_saying(
-      "the saying is too short for that width: it has {quote.squares.size.with_noun("square", "squares")}"
-    )
-  }
-
-  proof if options.max_width is some(at_most) {
-    widths.upper_bound_keeps_usual_widths(quote.squares.size, at_most)
-  }
-
-  trials = cores.map(choices, width => widths.try_width(quote, shown, lexicon, width))
-  best = widths.best(trials)
-  chosen = trials[best].puzzle
+  comparison = widths.compare(quote, shown, lexicon, allowed_widths(options, quote))
+  chosen = comparison.chosen().puzzle
   request = hints.Request { first_letters: options.first_letters, more: options.hints }
   hinted = hints.add(chosen, quote.words, request)
   proof readings.filling_keeps_one_solution(quote, lexicon, chosen, hinted.puzzle)
   proof readings.saying_is_a_solution(quote, lexicon, hinted.puzzle)
-  svg = picture.draw(hinted.puzzle, title, quote.text)
-  io.save_or_print(options.out?.path(), add => add(svg)) catch e {
-    fail Failure.write_failed("the puzzle couldn't be written: {e}")
+  save_or_print(picture.draw(hinted.puzzle, title, quote.text), options.out)
+
+  if options.compare {
+    io.print_error(summary.comparison(comparison.trials, comparison.best))
   }
 
-  if options.compare { io.print_error(summary.comparison(trials, best)) }
   given_away = giveaways.given_away_words(hinted.puzzle, quote.words)
-  io.print_error(summary.of_choice(trials[best], given_away, lexicon.unlisted, shown))
+  io.print_error(summary.of_choice(comparison.chosen(), given_away, lexicon.unlisted, shown))
   if options.first_letters { io.print_error("First letters: {hinted.first_letters}.") }
   if options.hints is some(wanted) { io.print_error("Hints: {hinted.more} of {wanted}.") }
   if not options.show.is_empty() or options.first_letters or options.hints is not none {

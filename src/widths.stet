@@ -1,4 +1,5 @@
 // Makes a puzzle at each width, and picks the best.
+import cores
 import ./giveaways
 import ./lexicon { Lexicon }
 import ./puzzle { Puzzle, Width }
@@ -29,6 +30,18 @@ pub data Trial {
   starters: Size,
   free_letters: Size,
   given_away: List<Text>,
+}
+
+// A trial for each width, and the position of the one that's chosen.
+pub data Comparison { trials: List<Trial>, best: Size }
+
+pub fn Comparison.chosen(self) -> read Trial { @trials[@best] }
+
+pub fn compare(quote: Saying, shown: [Word], lexicon: Lexicon, widths: [Width]) -> Comparison {
+  require not widths.is_empty()
+
+  trials = cores.map(widths, width => try_width(quote, shown, lexicon, width))
+  Comparison { best: best(trials), trials }
 }
 
 // Returns the widths to compare, given any bounds that the user chose. A grid is never wider than
