@@ -11,7 +11,7 @@ import ./puzzle { Width }
 import ./readings
 import ./saying { Saying, Word }
 import ./shown_words
-import ./summary
+import ./summary { Report }
 import ./widths
 
 // Makes a drop-quote puzzle from a saying, and prints it as SVG.
@@ -218,10 +218,10 @@ fn run(options: Options) {
   }
 
   // The report is given just the words that the drawn puzzle gives away.
-  claim before summary.of_choice(_, named, _, _) {
+  claim before Report.text(report) {
     any read_saying(_) returned said {
       any picture.draw(drawn, _, _) returned _ {
-        named
+        report.given_away
           == said.words.filter(word => giveaways.is_exposed(drawn, word)).map(word => word.text())
       }
     }
@@ -268,17 +268,19 @@ fn run(options: Options) {
   proof readings.saying_is_a_solution(quote, lexicon, hinted.puzzle)
   save_or_print(picture.draw(hinted.puzzle, title, quote.text), options.out)
 
-  if options.compare {
-    io.print_error(summary.comparison(comparison.trials, comparison.best))
+  given_away = giveaways.given_away_words(hinted.puzzle, quote.words)
+  report = Report {
+    words: quote.words,
+    unlisted: lexicon.unlisted,
+    shown,
+    request,
+    has_table: options.compare,
+    comparison,
+    hinted,
+    given_away,
   }
 
-  given_away = giveaways.given_away_words(hinted.puzzle, quote.words)
-  io.print_error(summary.of_choice(comparison.chosen(), given_away, lexicon.unlisted, shown))
-  if options.first_letters { io.print_error("First letters: {hinted.first_letters}.") }
-  if options.hints is some(wanted) { io.print_error("Hints: {hinted.more} of {wanted}.") }
-  if not options.show.is_empty() or options.first_letters or options.hints is not none {
-    io.print_error(summary.filled_in(hinted.puzzle, quote.words))
-  }
+  io.print_error(report.text())
 }
 
 // Prints the message on standard error, with any control characters escaped, and returns the code.

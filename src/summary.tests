@@ -15,7 +15,8 @@ test "each line of the report is a fact about the puzzle that was made" (
   shown = words_from(quote, each(0, picked))
   listed = word_list_without(omitted)
   lexicon = Lexicon(quote, listed.join("\n"))
-  trial = widths.try_width(quote, shown, lexicon, width)
+  comparison = widths.compare(quote, shown, lexicon, [width])
+  trial = comparison.chosen()
 
   grid = shown_from(pieces)
   rows = grid.size.ceil_div(width).with_noun("row", "rows")
@@ -30,5 +31,20 @@ test "each line of the report is a fact about the puzzle that was made" (
   known = listed + shown.map(word => word.text())
   unlisted = Set.of(plain_words(grid).filter(word => not known.has(word))).keys()
   if not unlisted.is_empty() { facts.push("Not in the word list: {unlisted.join(" ")}") }
-  expect of_choice(trial, trial.given_away, lexicon.unlisted, shown) == facts.join("\n")
+  if not shown.is_empty() { facts.push(filled_in(trial.puzzle, quote.words)) }
+
+  request = Request {}
+  hinted = hints.add(trial.puzzle, quote.words, request)
+  report = Report {
+    words: quote.words,
+    unlisted: lexicon.unlisted,
+    shown,
+    request,
+    has_table: false,
+    comparison,
+    hinted,
+    given_away: trial.given_away,
+  }
+
+  expect report.text() == facts.join("\n")
 }
