@@ -143,33 +143,21 @@ fn save_or_print(svg: Str, out: cli.File?) {
   }
 }
 
+// The claims are in the order of the five steps that follow them.
 fn run(options: Options) {
-  // The grid that's drawn and the answer below it are both the saying that was read.
-  claim before picture.draw(drawn, _, answer) {
-    any read_saying(_) returned said { drawn.solves_to(said) and answer == said.text }
-  }
+  // 1. Reading the inputs
 
-  // The title is the one that was given, and has only printable characters, white space and
-  // invisible ones.
-  claim before picture.draw(_, heading, _) {
-    heading.bytes == system.raw_name_bytes(options.title) and every c in heading.chars {
-      unicode.is_printable(c) or c.is_space() or unicode.is_default_ignorable(c)
-    }
-  }
+  // A run that's refused prints no picture, and changes no file.
+  claim if fails Failure.bad_saying(_) | Failure.bad_input(_) { io.save_or_print never called }
+  claim never uses files except [io.read_text, io.is_same_file, io.save_or_print]
+  claim never uses Stdout except [io.save_or_print]
 
-  // The word list is read for that same saying.
+  // The word list is read for the saying that was read.
   claim before read_lexicon(given, _) {
     any read_saying(_) returned said { given == said }
   }
 
-  // The word list allows the saying, and no other way to fill that grid.
-  claim before picture.draw(drawn, _, _) {
-    any read_lexicon(said, from) returned known {
-      from == options.words.path()
-        and readings.is_solution(drawn.squares, drawn, said, known)
-        and readings.has_one_solution(drawn, said, known)
-    }
-  }
+  // 2. Choosing the width
 
   // Before its hints, no width that was to be compared makes a puzzle that gives away fewer words,
   // or as few words and fewer letters.
@@ -201,6 +189,8 @@ fn run(options: Options) {
     }
   }
 
+  // 3. Adding hints
+
   // The chosen puzzle is the one that's drawn, apart from the hints that were asked for, which give
   // away no word.
   claim before picture.draw(drawn, _, _) {
@@ -213,16 +203,6 @@ fn run(options: Options) {
           and every word in said.words {
             if giveaways.is_exposed(drawn, word) { giveaways.is_exposed(unhinted, word) }
           }
-      }
-    }
-  }
-
-  // The report is given just the words that the drawn puzzle gives away.
-  claim before Report.text(report) {
-    any read_saying(_) returned said {
-      any picture.draw(drawn, _, _) returned _ {
-        report.given_away
-          == said.words.filter(word => giveaways.is_exposed(drawn, word)).map(word => word.text())
       }
     }
   }
@@ -242,6 +222,22 @@ fn run(options: Options) {
     }
   }
 
+  // 4. Drawing the picture
+
+  // The grid that's drawn and the answer below it are both the saying that was read.
+  claim before picture.draw(drawn, _, answer) {
+    any read_saying(_) returned said { drawn.solves_to(said) and answer == said.text }
+  }
+
+  // The word list allows the saying, and no other way to fill that grid.
+  claim before picture.draw(drawn, _, _) {
+    any read_lexicon(said, from) returned known {
+      from == options.words.path()
+        and readings.is_solution(drawn.squares, drawn, said, known)
+        and readings.has_one_solution(drawn, said, known)
+    }
+  }
+
   // The words that any --show asks for are filled in, and no others are shown.
   claim before picture.draw(drawn, _, _) {
     any read_shown(said, given) returned asked {
@@ -249,10 +245,25 @@ fn run(options: Options) {
     }
   }
 
-  // A run that's refused prints no picture, and changes no file.
-  claim if fails Failure.bad_saying(_) | Failure.bad_input(_) { io.save_or_print never called }
-  claim never uses files except [io.read_text, io.is_same_file, io.save_or_print]
-  claim never uses Stdout except [io.save_or_print]
+  // The title is the one that was given, and has only printable characters, white space and
+  // invisible ones.
+  claim before picture.draw(_, heading, _) {
+    heading.bytes == system.raw_name_bytes(options.title) and every c in heading.chars {
+      unicode.is_printable(c) or c.is_space() or unicode.is_default_ignorable(c)
+    }
+  }
+
+  // 5. Reporting
+
+  // The report is given just the words that the drawn puzzle gives away.
+  claim before Report.text(report) {
+    any read_saying(_) returned said {
+      any picture.draw(drawn, _, _) returned _ {
+        report.given_away
+          == said.words.filter(word => giveaways.is_exposed(drawn, word)).map(word => word.text())
+      }
+    }
+  }
 
   if options.out is some(out) { protect_word_list(options.words.path(), out.path()) }
   title = read_printable("the title", options.title)
@@ -262,10 +273,12 @@ fn run(options: Options) {
 
   comparison = widths.compare(quote, shown, lexicon, allowed_widths(options, quote))
   chosen = comparison.chosen().puzzle
+
   request = hints.Request { first_letters: options.first_letters, more: options.hints }
   hinted = hints.add(chosen, quote.words, request)
   proof readings.filling_keeps_one_solution(quote, lexicon, chosen, hinted.puzzle)
   proof readings.saying_is_a_solution(quote, lexicon, hinted.puzzle)
+
   save_or_print(picture.draw(hinted.puzzle, title, quote.text), options.out)
 
   given_away = giveaways.given_away_words(hinted.puzzle, quote.words)
