@@ -5,8 +5,8 @@ import ./saying { Word }
 // Shorter words line up in the pools by chance all the time, so they don't catch the eye.
 const min_eye_catching_letters = 3
 
-// A letter is free if it's a starter, or if its pool offers no other. The letters of a shown word
-// were asked for, so they don't count.
+// A letter is free if it's a clue (a starter or a hint), or if its pool offers no other. The
+// letters of a shown word were asked for, so they don't count.
 pub fn is_free(puzzle: Puzzle, place: Size) -> Bool {
   require place < puzzle.squares.size
 
@@ -14,7 +14,7 @@ pub fn is_free(puzzle: Puzzle, place: Size) -> Bool {
 
   proof pool_has_missing(puzzle, place % puzzle.width)
   match puzzle.squares[place] {
-    :starter(_) => true
+    :clue(_) => true
     :blank(letter) => puzzle.pools[place % puzzle.width].all(pooled => pooled == letter)
     :shown(_) | :mark(_) | :gap => false
   }
@@ -74,10 +74,10 @@ fn is_spelled_out(puzzle: Puzzle, word: Word, places: [Size]) -> Bool {
 
 // The rest is only for claims. It says what's given away as a reader would see it.
 
-// The letter is a starter, or every empty square of its column takes that same letter.
+// The letter is a clue, or every empty square of its column takes that same letter.
 pub spec fn leaves_no_choice(puzzle: Puzzle, place: Int) -> Bool {
   match puzzle.squares.get(place) {
-    some(:starter(_)) => true
+    some(:clue(_)) => true
     some(:blank(letter)) => every at, square in puzzle.squares {
       if at % puzzle.width == place % puzzle.width and square is :blank(other) { other == letter }
     }

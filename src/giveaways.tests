@@ -1,12 +1,12 @@
 import ./helpers {
-  ManyPieces, PageWidth, alphabet, pools_from, puzzle_of, shown_from, started, starters_from,
+  ManyPieces, PageWidth, alphabet, pools_from, puzzle_of, shown_from, with_clues, clues_from,
   typed_from, words_from,
 }
 import ./puzzle { Width }
 import ./saying { Saying }
 
-fn given_away(typed: Str, width: Width, starters: [Size] = []) -> List<Text> {
-  puzzle = started(puzzle_of(typed, width), starters)
+fn given_away(typed: Str, width: Width, clues: [Size] = []) -> List<Text> {
+  puzzle = with_clues(puzzle_of(typed, width), clues)
   given_away_words(puzzle, Saying.parse(typed).words)
 }
 
@@ -25,9 +25,9 @@ test "repeats of one letter are no choice at all" {
   expect given_away("no no no", 3) == ["NO", "NO", "NO"]
 }
 
-test "starters can give away their own word, and the one that's left in the pools" {
-  expect given_away("we go", 3, starters: [0]) == []
-  expect given_away("we go", 3, starters: [0, 1]) == ["WE", "GO"]
+test "clues can give away their own word, and the one that's left in the pools" {
+  expect given_away("we go", 3, clues: [0]) == []
+  expect given_away("we go", 3, clues: [0, 1]) == ["WE", "GO"]
 }
 
 test "a word that can be read across the pools is given away" {
@@ -41,13 +41,13 @@ test "a word that can be read across the pools is given away" {
 test "a word is given away if the letters of three or more empty squares are level" {
   // W H E R E    The word's own letters rest on the grid, and the As are above them.
   // 1 A A A A
-  expect given_away("where 1aaaa", 6, starters: [0]) == ["WHERE", "AAAA"]
-  expect given_away("where 1aaaa", 6, starters: [0, 2]) == ["WHERE"]
-  expect given_away("where 1aaaa", 6, starters: [0, 2, 4]) == []
+  expect given_away("where 1aaaa", 6, clues: [0]) == ["WHERE", "AAAA"]
+  expect given_away("where 1aaaa", 6, clues: [0, 2]) == ["WHERE"]
+  expect given_away("where 1aaaa", 6, clues: [0, 2, 4]) == []
 }
 
 test "a word with two empty squares is still given away if the pools spell all of it" {
-  expect given_away("zoo zoo aaa", 4, starters: [0]) == ["ZOO", "ZOO"]
+  expect given_away("zoo zoo aaa", 4, clues: [0]) == ["ZOO", "ZOO"]
 }
 
 test "a word that runs on to the next row can't be read across the pools" {
@@ -85,8 +85,8 @@ test "the words given away are those with no choice, and those in a line of the 
   shown = words_from(quote, each(0, picked))
   shown_places = shown.flat_map(word => word.places())
   grid = shown_from(pieces)
-  starters = starters_from(grid, each(0, given)).filter(at => not shown_places.has(at))
-  pools = pools_from(grid, width, starters + shown_places)
+  clues = clues_from(grid, each(0, given)).filter(at => not shown_places.has(at))
+  pools = pools_from(grid, width, clues + shown_places)
 
   // The lines of the pools as they're printed, from the bottom up.
   lines = List.filled_by(grid.size, level => {
@@ -97,11 +97,11 @@ test "the words given away are those with no choice, and those in a line of the 
   for word in quote.words.filter(word => not shown.has(word)) {
     places = word.places()
     has_no_choice = places.all(at => {
-      starters.has(at) or pools[at % width].all(letter => letter == grid[at])
+      clues.has(at) or pools[at % width].all(letter => letter == grid[at])
     })
 
     is_in_one_row = places.all(at => at / width == places[0] / width)
-    empty = places.filter(at => not starters.has(at))
+    empty = places.filter(at => not clues.has(at))
     is_in_a_line = [places, empty].any(squares => {
       squares.size >= 3 and lines.any(line => squares.all(at => line[at % width] == grid[at]))
     })
@@ -109,6 +109,6 @@ test "the words given away are those with no choice, and those in a line of the 
     if has_no_choice or (is_in_one_row and is_in_a_line) { expected.push(word) }
   }
 
-  puzzle = started(Puzzle.showing(quote, shown, width), starters)
+  puzzle = with_clues(Puzzle.showing(quote, shown, width), clues)
   expect quote.words.filter(word => is_given_away(puzzle, word)) == expected
 }

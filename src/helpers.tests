@@ -75,7 +75,7 @@ pub fn shown_from(pieces: [Piece]) -> List<Text> {
 }
 
 // Returns the places of some of the grid's letters, chosen by the bits of `given`.
-pub fn starters_from(grid: [Text], given: u32) -> List<Size> {
+pub fn clues_from(grid: [Text], given: u32) -> List<Size> {
   places: List<Size> = List.filled_by(grid.size, at => at)
   places.filter(at => alphabet.has(grid[at]) and ((given >> (at % 32)) & 1) == 1)
 }
@@ -85,9 +85,9 @@ pub fn words_from(quote: Saying, given: u32) -> List<Word> {
   quote.words.filter(word => ((given >> (word.start % 32)) & 1) == 1)
 }
 
-pub fn started(bare: Puzzle, places: [Size]) -> Puzzle {
+pub fn with_clues(bare: Puzzle, places: [Size]) -> Puzzle {
   var puzzle = copy bare
-  for place in places { puzzle = puzzle.with_starter(place) }
+  for place in places { puzzle = puzzle.with_clue(place) }
   puzzle
 }
 
@@ -216,7 +216,7 @@ pub fn visible(marks: Str) -> Text { marks.replace("\u{200d}", "") }
 
 fn shown(square: Square) -> Text {
   match square {
-    :blank(letter) | :starter(letter) | :shown(letter) => letter
+    :blank(letter) | :clue(letter) | :shown(letter) => letter
     :mark(mark) => visible(mark)
     :gap => " "
   }

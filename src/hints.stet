@@ -8,7 +8,6 @@ pub type Count = Int where it >= 0
 // The hints that the maker asked for: first letters, and then up to `more` others.
 pub data Request { first_letters: Bool = false, more: Count? = none }
 
-// A hint's square is a starter's, since a reader can't tell them apart.
 pub data Hinted {
   puzzle: Puzzle,
   // How many squares each kind of hint filled in.
@@ -27,8 +26,8 @@ pub fn add(unhinted: Puzzle, words: [Word], request: Request) -> Hinted {
   claim if (request.more else 0) == 0 { result.puzzle == first }
 
   // Both kinds are counted correctly, and there are no more than were asked for.
-  claim starter_count(first) == starter_count(unhinted) + result.first_letters
-  claim starter_count(result.puzzle) == starter_count(first) + result.more
+  claim clue_count(first) == clue_count(unhinted) + result.first_letters
+  claim clue_count(result.puzzle) == clue_count(first) + result.more
   claim result.more <= (request.more else 0)
 
   // A hint never gives away a word.
@@ -49,7 +48,7 @@ pub fn with_first_letters(unhinted: Puzzle, words: [Word]) -> Puzzle {
   // One is only left out if filling it in as well would give away a word.
   claim every word in words {
     if result.squares.get(word.start) is some(:blank(_)) {
-      not exposes_no_more(result.with_starter(word.start), unhinted, words)
+      not exposes_no_more(result.with_clue(word.start), unhinted, words)
     }
   }
 
@@ -74,13 +73,13 @@ pub fn with_first_letters(unhinted: Puzzle, words: [Word]) -> Puzzle {
       invariant if not has_changed {
         every earlier in words[..done] {
           if puzzle.squares.get(earlier.start) is some(:blank(_)) {
-            not exposes_no_more(puzzle.with_starter(earlier.start), unhinted, words)
+            not exposes_no_more(puzzle.with_clue(earlier.start), unhinted, words)
           }
         }
       }
 
       if puzzle.squares[word.start] is not :blank(_) { continue }
-      hinted = puzzle.with_starter(word.start)
+      hinted = puzzle.with_clue(word.start)
       if keeps_hidden(hinted, hidden) {
         puzzle = hinted
         has_changed = true
@@ -97,7 +96,7 @@ fn with_every_first_letter(unhinted: Puzzle, words: [Word]) -> Puzzle {
 
   var puzzle = copy unhinted
   for word in words {
-    if puzzle.squares[word.start] is :blank(_) { puzzle = puzzle.with_starter(word.start) }
+    if puzzle.squares[word.start] is :blank(_) { puzzle = puzzle.with_clue(word.start) }
   }
 
   puzzle
@@ -105,7 +104,7 @@ fn with_every_first_letter(unhinted: Puzzle, words: [Word]) -> Puzzle {
 
 // Places hints one at a time, until there are as many as are wanted or no square can take one.
 fn with_more(begun: Puzzle, words: [Word], hidden: [Word], wanted: Count) -> Puzzle {
-  claim result.builds_on(begun) and starter_count(result) <= starter_count(begun) + wanted
+  claim result.builds_on(begun) and clue_count(result) <= clue_count(begun) + wanted
   claim result == begun or every word in hidden { not giveaways.is_exposed(result, word) }
   claim result == after_hints(begun, words, hidden, wanted)
 
@@ -115,7 +114,7 @@ fn with_more(begun: Puzzle, words: [Word], hidden: [Word], wanted: Count) -> Puz
     invariant puzzle == after_hints(begun, words, hidden, placed)
 
     place = next_place(puzzle, words, hidden) else break
-    puzzle = puzzle.with_starter(place)
+    puzzle = puzzle.with_clue(place)
     placed += 1
   }
 
@@ -124,8 +123,8 @@ fn with_more(begun: Puzzle, words: [Word], hidden: [Word], wanted: Count) -> Puz
 }
 
 fn added_count(after: Puzzle, before: Puzzle) -> Count {
-  after.squares.count(square => square is :starter(_))
-    - before.squares.count(square => square is :starter(_))
+  after.squares.count(square => square is :clue(_))
+    - before.squares.count(square => square is :clue(_))
 }
 
 // Returns the words that no hint may give away, which are those that aren't given away without any.
@@ -155,7 +154,7 @@ fn priority(puzzle: Puzzle, word: Word) -> (Int, Int) {
 fn can_take_hint(puzzle: Puzzle, place: Size, hidden: [Word]) -> Bool {
   if puzzle.squares[place] is not :blank(_) or giveaways.is_free(puzzle, place) { return false }
 
-  keeps_hidden(puzzle.with_starter(place), hidden)
+  keeps_hidden(puzzle.with_clue(place), hidden)
 }
 
 fn keeps_hidden(puzzle: Puzzle, hidden: [Word]) -> Bool {
@@ -188,9 +187,7 @@ spec fn adds_only_first_letters(puzzle: Puzzle, unhinted: Puzzle, words: [Word])
   }
 }
 
-spec fn starter_count(puzzle: Puzzle) -> Int {
-  puzzle.squares.count(square => square is :starter(_))
-}
+spec fn clue_count(puzzle: Puzzle) -> Int { puzzle.squares.count(square => square is :clue(_)) }
 
 // Each hint is chosen without regard to how many are wanted.
 spec fn after_hints(begun: Puzzle, words: [Word], hidden: [Word], count: Int) -> Puzzle {
@@ -198,7 +195,7 @@ spec fn after_hints(begun: Puzzle, words: [Word], hidden: [Word], count: Int) ->
 
   fewer = after_hints(begun, words, hidden, count - 1)
   place = next_place(fewer, words, hidden) else return fewer
-  fewer.with_starter(place)
+  fewer.with_clue(place)
 }
 
 proof fn stays_stopped(begun: Puzzle, words: [Word], hidden: [Word], placed: Int, wanted: Int) {

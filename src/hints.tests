@@ -1,6 +1,6 @@
 import ./helpers {
-  ManyPieces, PageWidth, Pieces, SmallWidth, other_readings, puzzle_of, shown_from, started,
-  starters_from, typed_from, word_list_without, words_from,
+  ManyPieces, PageWidth, Pieces, SmallWidth, other_readings, puzzle_of, shown_from, with_clues,
+  clues_from, typed_from, word_list_without, words_from,
 }
 import ./lexicon { Lexicon }
 import ./puzzle { Width }
@@ -9,9 +9,9 @@ import ./summary
 import ./widths
 
 // Returns the squares that the hints go in, in the order that they're placed.
-fn hint_order(typed: Str, width: Width, starters: [Size] = []) -> List<Size> {
+fn hint_order(typed: Str, width: Width, clues: [Size] = []) -> List<Size> {
   words = Saying.parse(typed).words
-  bare = started(puzzle_of(typed, width), starters)
+  bare = with_clues(puzzle_of(typed, width), clues)
   var order = List<Size>()
   for wanted in 1..=bare.squares.size {
     for at, square in add(bare, words, Request { more: wanted }).puzzle.squares {
@@ -29,7 +29,7 @@ fn given_away(puzzle: Puzzle, words: [Word]) -> List<Word> {
 test "hints go to the emptiest word, then the longest, and then the earliest" {
   // In one column, no word can be read across, and every square has a choice.
   expect hint_order("ab c'd efg", 1) == [7, 0, 3, 8]
-  expect hint_order("ab c'd efg", 1, starters: [7]) == [0, 3, 8]
+  expect hint_order("ab c'd efg", 1, clues: [7]) == [0, 3, 8]
 }
 
 test "a square whose pool offers no choice takes no hint" {
@@ -52,35 +52,35 @@ test "a hint isn't placed if the pools would then spell a word" {
 fn model(unhinted: Puzzle, words: [Word], request: Request) -> Hinted {
   before = given_away(unhinted, words)
   first = if request.first_letters { model_first_letters(unhinted, words) } else { [] }
-  var made = Hinted { puzzle: started(unhinted, first), first_letters: first.size, more: 0 }
+  var made = Hinted { puzzle: with_clues(unhinted, first), first_letters: first.size, more: 0 }
   while made.more < (request.more else 0) {
     puzzle = made.puzzle
     var candidates = List<(Int, Int, Int, Size)>()
     for number, word in words {
       letters = word.places()
-      filled = letters.count(at => puzzle.squares[at] is :starter(_) | :shown(_))
+      filled = letters.count(at => puzzle.squares[at] is :clue(_) | :shown(_))
       for at in letters {
         if puzzle.squares[at] is :blank(_)
             and Set.of(puzzle.pools[at % puzzle.width]).size > 1
-            and given_away(puzzle.with_starter(at), words).all(after => before.has(after)) {
+            and given_away(puzzle.with_clue(at), words).all(after => before.has(after)) {
           candidates.push((filled, -letters.size, number, at))
         }
       }
     }
 
     (_, _, _, place) = candidates.min() else break
-    made = Hinted { ..made, puzzle: puzzle.with_starter(place), more: made.more + 1 }
+    made = Hinted { ..made, puzzle: puzzle.with_clue(place), more: made.more + 1 }
   }
 
   made
 }
 
-// The bits of `given` choose some starters, and those of `picked` some shown words.
+// The bits of `given` choose some clues, and those of `picked` some shown words.
 fn unhinted_from(pieces: ManyPieces, width: Width, given: u32, picked: u32) -> Puzzle {
   quote = Saying.parse(typed_from(pieces))
   bare = Puzzle.showing(quote, words_from(quote, picked & (picked >> 7)), width)
-  starters = starters_from(shown_from(pieces), given & (given >> 7))
-  started(bare, starters.filter(at => bare.squares[at] is :blank(_)))
+  clues = clues_from(shown_from(pieces), given & (given >> 7))
+  with_clues(bare, clues.filter(at => bare.squares[at] is :blank(_)))
 }
 
 test "hints match the model's, give nothing away, and build on each other" (
@@ -123,15 +123,15 @@ test "with shown words and hints, the saying is still the only solution" (
 }
 
 // Returns the saying's words with their first letters in, and how many were placed.
-fn begun_as(typed: Str, width: Width, starters: [Size] = []) -> (Text, Count) {
+fn begun_as(typed: Str, width: Width, clues: [Size] = []) -> (Text, Count) {
   words = Saying.parse(typed).words
-  made = add(started(puzzle_of(typed, width), starters), words, Request { first_letters: true })
+  made = add(with_clues(puzzle_of(typed, width), clues), words, Request { first_letters: true })
   (summary.filled_in(made.puzzle, words).trim_prefix("Filled in: "), made.first_letters)
 }
 
 test "each word gets its first letter, unless that's filled in already" {
   expect begun_as("'Tis well-said, isn't it, 'tis", 1) == ("T__ W___ S___ I__'_ I_ T__", 6)
-  expect begun_as("cat dog emu", 1, starters: [0, 5]) == ("C__ DO_ E__", 2)
+  expect begun_as("cat dog emu", 1, clues: [0, 5]) == ("C__ DO_ E__", 2)
 }
 
 test "a first letter is filled in though its pool offers no other" {
@@ -141,7 +141,7 @@ test "a first letter is filled in though its pool offers no other" {
 test "a first letter that would give away a word is left out" {
   // It's the whole of its word, or all that's left of it.
   expect begun_as("Be a dear.", 1) == ("B_ _ D___", 2)
-  expect begun_as("Be kind.", 1, starters: [1]) == ("_E K___", 1)
+  expect begun_as("Be kind.", 1, clues: [1]) == ("_E K___", 1)
 
   // The S would leave no choice in HAY, which is another word.
   expect begun_as("Make hay while the sun shines.", 8) == ("M___ H__ W____ T__ S__ ______", 5)
@@ -181,13 +181,13 @@ fn model_first_letters(unhinted: Puzzle, words: [Word]) -> List<Size> {
   before = given_away(unhinted, words)
   empty = words.map(word => word.places()[0]).filter(at => unhinted.squares[at] is :blank(_))
   var chosen = copy empty
-  if not given_away(started(unhinted, empty), words).all(word => before.has(word)) {
+  if not given_away(with_clues(unhinted, empty), words).all(word => before.has(word)) {
     chosen.clear()
     for _ in empty {
       earlier = chosen.size
       for at in empty {
         if chosen.has(at) { continue }
-        after = given_away(started(unhinted, chosen + [at]), words)
+        after = given_away(with_clues(unhinted, chosen + [at]), words)
         if after.all(word => before.has(word)) { chosen.push(at) }
       }
 

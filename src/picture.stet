@@ -103,7 +103,7 @@ fn Page.add_grid(edit self, puzzle: Puzzle) {
       match puzzle.square_at(row, column) {
         :blank(_) => parts.push(box(x, y, "white"))
         :gap => parts.push(box(x, y, ink))
-        :starter(letter) | :shown(letter) => {
+        :clue(letter) | :shown(letter) => {
           parts.extend([box(x, y, "white"), label(x, y, letter, accent)])
         }
         :mark(mark) => parts.extend([box(x, y, mark_tint), label(x, y, mark, ink)])

@@ -1,7 +1,7 @@
 // These tests read the SVG back by where things are drawn, as a reader would.
 import ./helpers {
-  ManyPieces, PageWidth, alphabet, plain_words, pools_from, puzzle_of, shown_from, started,
-  starters_from, typed_from, visible, words_from,
+  ManyPieces, PageWidth, alphabet, plain_words, pools_from, puzzle_of, shown_from, with_clues,
+  clues_from, typed_from, visible, words_from,
 }
 import ./hints
 import ./saying { Saying }
@@ -64,34 +64,34 @@ fn drawn_answer(svg: Str) -> List<Text> {
   elements(svg, "answer", "text").map(line => content(line))
 }
 
-test "the grid shows starters and punctuation in place, and hides the other letters" {
+test "the grid shows clues and punctuation in place, and hides the other letters" {
   var squares = puzzle_of("Don't go, dear!", 6).squares
-  squares[6] = :starter("G")
+  squares[6] = :clue("G")
   svg = draw(Puzzle(squares, 6), "", "")
   expect drawn_grid(svg) == "___'_#G_,#____!###"
   expect drawn_pools(svg).map(pool => pool.join("")) == ["AD", "OOR", "N", "", "DT", "E"]
 }
 
-test "a shown word is drawn as starters are" {
+test "a shown word is drawn as clues are" {
   quote = Saying.parse("Don't go, dear!")
   expect draw(Puzzle.showing(quote, [quote.words[0]], 6), "", "")
-    == draw(started(Puzzle(quote.squares, 6), [0, 1, 2, 4]), "", "")
+    == draw(with_clues(Puzzle(quote.squares, 6), [0, 1, 2, 4]), "", "")
 }
 
 test "any puzzle is drawn as it is" (pieces: ManyPieces, width: PageWidth, given: u32) {
   typed = typed_from(pieces)
   quote = Saying.parse(typed)
   grid = shown_from(pieces)
-  starters = starters_from(grid, each(0, given))
-  svg = draw(started(Puzzle(quote.squares, width), starters), "Title", quote.text)
+  clues = clues_from(grid, each(0, given))
+  svg = draw(with_clues(Puzzle(quote.squares, width), clues), "Title", quote.text)
 
   expected = List.filled_by(grid.size.round_up(width), at => {
     square = grid.get(at) else " "
-    if alphabet.has(square) and not starters.has(at) { "_" } else { square.replace(" ", "#") }
+    if alphabet.has(square) and not clues.has(at) { "_" } else { square.replace(" ", "#") }
   })
 
   expect visible(drawn_grid(svg)) == expected.join("")
-  expect drawn_pools(svg) == pools_from(grid, width, starters)
+  expect drawn_pools(svg) == pools_from(grid, width, clues)
   expect drawn_answer(svg).join(" ") == typed.words().list().join(" ")
 }
 
@@ -113,7 +113,7 @@ test "the picture has just the letters that the report says are filled in" (
 
   grid = shown_from(pieces)
   places: List<Size> = List.filled_by(grid.size, at => at)
-  filled = places.filter(at => hinted.squares[at] is :starter(_) | :shown(_))
+  filled = places.filter(at => hinted.squares[at] is :clue(_) | :shown(_))
   expect drawn_pools(svg) == pools_from(grid, width, filled)
 }
 

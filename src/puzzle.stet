@@ -44,7 +44,7 @@ pub spec fn times_missing(squares: [Square], width: Width, column: Int, letter: 
 pub spec fn Puzzle.solves_to(self, quote: Saying) -> Bool {
   @squares.size == quote.squares.size and every at, square in @squares {
     quote.squares[at]
-      == if square is :starter(letter) | :shown(letter) { :blank(letter) } else { square }
+      == if square is :clue(letter) | :shown(letter) { :blank(letter) } else { square }
   }
 }
 
@@ -63,14 +63,13 @@ pub spec fn Puzzle.is_filled_as(self, grid: [Square]) -> Bool {
 }
 
 pub spec fn Puzzle.shows(self, starters: Set<Size>) -> Bool {
-  every place in starters { @squares.get(place) is some(:starter(_) | :shown(_)) }
+  every place in starters { @squares.get(place) is some(:clue(_) | :shown(_)) }
 }
 
 // True if this is the other puzzle, with any number of its empty squares rightly filled in.
 pub spec fn Puzzle.builds_on(self, other: Puzzle) -> Bool {
   @width == other.width and @squares.size == other.squares.size and every at, square in @squares {
-    square == other.squares[at]
-      or (square is :starter(letter) and other.squares[at] == :blank(letter))
+    square == other.squares[at] or (square is :clue(letter) and other.squares[at] == :blank(letter))
   }
 }
 
@@ -89,11 +88,11 @@ pub fn Puzzle.new(take squares: List<Square>, width: Width) -> Puzzle {
   Puzzle { squares, width, pools }
 }
 
-// Returns the saying's puzzle with these of its words filled in, and no starters yet.
+// Returns the saying's puzzle with these of its words filled in, and no clues yet.
 pub fn Puzzle.showing(quote: Saying, shown: [Word], width: Width) -> Puzzle {
   claim result.solves_to(quote) and result.width == width
   claim result.shows_just(shown)
-  claim every square in result.squares { square is not :starter(_) }
+  claim every square in result.squares { square is not :clue(_) }
 
   var squares = copy quote.squares
   for word in shown {
@@ -107,14 +106,14 @@ pub fn Puzzle.showing(quote: Saying, shown: [Word], width: Width) -> Puzzle {
 }
 
 // Returns the same puzzle with one more letter filled in, and taken out of its pool.
-pub fn Puzzle.with_starter(self, place: Size) -> Puzzle {
+pub fn Puzzle.with_clue(self, place: Size) -> Puzzle {
   claim @squares[place] is :blank(letter)
-    and result.squares == @squares.with_item_at(place, :starter(letter))
+    and result.squares == @squares.with_item_at(place, :clue(letter))
   claim result.width == @width
 
   var squares = copy @squares
-  :blank(letter) = @squares[place] else panic("a starter has to go in an empty square")
-  squares[place] = :starter(letter)
+  :blank(letter) = @squares[place] else panic("a clue has to go in an empty square")
+  squares[place] = :clue(letter)
   Puzzle(squares, @width)
 }
 

@@ -1,5 +1,5 @@
 import ./helpers {
-  ManyPieces, PageWidth, pools_from, puzzle_of, shown_from, started, starters_from, typed_from,
+  ManyPieces, PageWidth, pools_from, puzzle_of, shown_from, with_clues, clues_from, typed_from,
   words_from,
 }
 
@@ -25,8 +25,8 @@ test "the whole alphabet is in order, and letters with no plain form come after 
     == ["AABCÇDEEEFGHHIJKLMNÑOOOOÖPQRRSTTUUVWXYZÆß"]
 }
 
-test "a starter isn't in its pool" {
-  expect pool_texts(Puzzle([:blank("A"), :starter("A"), :starter("B")], 1)) == ["A"]
+test "a clue isn't in its pool" {
+  expect pool_texts(Puzzle([:blank("A"), :clue("A"), :clue("B")], 1)) == ["A"]
 }
 
 test "the last row is filled out with dark squares" {
@@ -42,9 +42,9 @@ test "pools rest on the grid" {
 
 test "pools match the text's columns" (pieces: ManyPieces, width: PageWidth, given: u32) {
   grid = shown_from(pieces)
-  starters = starters_from(grid, each(0, given))
-  expect started(puzzle_of(typed_from(pieces), width), starters).pools
-    == pools_from(grid, width, starters)
+  clues = clues_from(grid, each(0, given))
+  expect with_clues(puzzle_of(typed_from(pieces), width), clues).pools
+    == pools_from(grid, width, clues)
 }
 
 test "shown words leave their pools" (pieces: ManyPieces, width: PageWidth, picked: u32) {

@@ -1,5 +1,5 @@
 import ./helpers {
-  Pieces, SmallWidth, other_readings, shown_from, started, starters_from, typed_from,
+  Pieces, SmallWidth, other_readings, shown_from, with_clues, clues_from, typed_from,
   word_list_without,
 }
 import ./puzzle { Puzzle }
@@ -53,10 +53,10 @@ test "the count matches trying every drop" (
   quote = Saying.parse(typed_from(pieces))
   listed = word_list_without(omitted)
   answer = shown_from(pieces)
-  starters = starters_from(answer, each(0, given))
+  starters = clues_from(answer, each(0, given))
 
   limits = Limits { ..generous, readings: 1000 }
-  puzzle = started(Puzzle(quote.squares, width), starters)
+  puzzle = with_clues(Puzzle(quote.squares, width), starters)
   expected = other_readings(puzzle, listed, enough: limits.readings)
   solver = Solver(quote, Lexicon(quote, listed.join("\n")), width)
   rivals = solver.rivals(Set.of(starters), limits)

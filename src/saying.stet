@@ -1,13 +1,14 @@
 // Splits text into the squares of a drop-quote grid, and finds the words among them.
 import unicode
 
-// A letter is a capital with any accents that belong to it, so it may be several characters.
+// A letter is a capital with any accents that belong to it, so it may be several characters. It's
+// "filled in" if it's a clue or is shown.
 pub type Square =
-  | blank(Text)    // a letter for the reader to drop in
-  | starter(Text)  // a letter that's already filled in
-  | shown(Text)    // a letter of a word that the maker chose to show
-  | mark(Text)     // punctuation, a digit or a symbol, which is printed in place
-  | gap            // a dark square between words
+  | blank(Text)  // a letter for the reader to drop in
+  | clue(Text)   // a starter or a hint, which a reader can't tell apart
+  | shown(Text)  // a letter of a word that --show asked for
+  | mark(Text)   // punctuation, a digit or a symbol, which is printed in place
+  | gap          // a dark square between words
 
 pub data Word {
   // Its letters, and any apostrophes between them, as in DON'T.
@@ -212,7 +213,7 @@ fn is_invisible(piece: Str) -> Bool { piece.chars.all(c => unicode.is_default_ig
 
 // No letter is filled in yet, and none could be taken for an apostrophe.
 pub spec fn is_bare(square: Square) -> Bool {
-  square is not :starter(_) | :shown(_) and square != :blank(apostrophe)
+  square is not :clue(_) | :shown(_) and square != :blank(apostrophe)
 }
 
 pub spec fn has_letter(squares: [Square], at: Int) -> Bool {
@@ -237,7 +238,7 @@ pub spec fn is_in_word(squares: [Square], at: Int) -> Bool {
 // How a square that's part of a word is spelled.
 pub spec fn piece_of(square: Square) -> Text {
   match square {
-    :blank(letter) | :starter(letter) | :shown(letter) => letter
+    :blank(letter) | :clue(letter) | :shown(letter) => letter
     :mark(_) | :gap => apostrophe
   }
 }

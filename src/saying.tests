@@ -125,7 +125,7 @@ test "the answer and the grid keep all that can be seen of any text" (picks: Lis
   var solved = ""
   for square in saying.squares {
     match square {
-      :blank(text) | :starter(text) | :shown(text) | :mark(text) => {
+      :blank(text) | :clue(text) | :shown(text) | :mark(text) => {
         expect not seen_in(text).is_empty() and not text.chars.any(c => c.is_space())
         solved.add(text)
       }

@@ -22,7 +22,7 @@ pub fn choose(bare: Puzzle, words: [Word], solver: Solver, limits: Limits) -> Se
     weights = if rivals.count > 0 { rivals.disputes } else { solver.doubts(chosen) }
     place = most_useful(puzzle, words, weights)
     _ = chosen.add(place)
-    puzzle = puzzle.with_starter(place)
+    puzzle = puzzle.with_clue(place)
   }
 
   // Later starters often do the work of earlier ones.
@@ -44,7 +44,7 @@ fn most_useful(puzzle: Puzzle, words: [Word], weights: [Size]) -> Size {
   already = giveaways.given_away_count(puzzle, words)
   var costs = List<Size>()
   for place in places {
-    cost = giveaways.given_away_count(puzzle.with_starter(place), words)
+    cost = giveaways.given_away_count(puzzle.with_clue(place), words)
     if cost <= already { return place }
     costs.push(cost)
   }

@@ -1,7 +1,7 @@
 import random
 import ./helpers {
   ManyPieces, PageWidth, Pieces, SmallWidth, alphabet, other_readings, plain_words, shown_from,
-  started, typed_from, word_list_without,
+  with_clues, typed_from, word_list_without,
 }
 import ./lexicon { Lexicon }
 import ./puzzle { Width }
@@ -45,9 +45,9 @@ test "the starters leave one reading, and each is needed" (
   quote = Saying.parse(typed_from(pieces))
   listed = word_list_without(omitted)
   places = starters_for(quote, listed, width, Limits { ..generous, readings: each(1, 1000) })
-  expect other_readings(started(Puzzle(quote.squares, width), places), listed) == []
+  expect other_readings(with_clues(Puzzle(quote.squares, width), places), listed) == []
   for dropped in places {
-    fewer = started(Puzzle(quote.squares, width), places.filter(place => place != dropped))
+    fewer = with_clues(Puzzle(quote.squares, width), places.filter(place => place != dropped))
     expect other_readings(fewer, listed) != []
   }
 }
@@ -61,7 +61,7 @@ test "searches that run out of steps still leave one reading" (
   quote = Saying.parse(typed_from(pieces))
   listed = word_list_without(omitted)
   places = starters_for(quote, listed, width, Limits { ..generous, steps })
-  expect other_readings(started(Puzzle(quote.squares, width), places), listed) == []
+  expect other_readings(with_clues(Puzzle(quote.squares, width), places), listed) == []
 }
 
 // Trying every drop would take too long here, so one other drop is made a reading, by listing its

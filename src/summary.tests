@@ -20,7 +20,7 @@ test "each line of the report is a fact about the puzzle that was made" (
 
   grid = shown_from(pieces)
   rows = grid.size.ceil_div(width).with_noun("row", "rows")
-  starters = trial.puzzle.squares.count(square => square is :starter(_))
+  starters = trial.puzzle.squares.count(square => square is :clue(_))
   var facts: List<Text> = [
     "Width {width}, {rows}. Competing readings: {count_text(trial.rivals)}. Starter letters: {starters}.",
   ]

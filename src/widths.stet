@@ -89,7 +89,7 @@ pub fn try_width(quote: Saying, shown: [Word], lexicon: Lexicon, width: Width) -
       .map(word => word.text())
   claim (result.given_away.size, result.free_letters)
     == giveaways.exposure(result.puzzle, quote.words)
-  claim result.starters == result.puzzle.squares.count(square => square is :starter(_))
+  claim result.starters == result.puzzle.squares.count(square => square is :clue(_))
 
   solver = Solver(quote, lexicon, width)
   bare = Puzzle.showing(quote, shown, width)
@@ -99,12 +99,12 @@ pub fn try_width(quote: Saying, shown: [Word], lexicon: Lexicon, width: Width) -
   var puzzle = copy bare
   for done, place in places.keys() {
     invariant puzzle.solves_to(quote) and puzzle.width == width
-    invariant puzzle.squares.count(square => square is :starter(_)) == done
+    invariant puzzle.squares.count(square => square is :clue(_)) == done
     invariant every earlier in places.keys()[..done] {
-      puzzle.squares.get(earlier) is some(:starter(_))
+      puzzle.squares.get(earlier) is some(:clue(_))
     }
 
-    puzzle = puzzle.with_starter(place)
+    puzzle = puzzle.with_clue(place)
   }
 
   proof readings.one_reading_is_one_solution(solver, quote, lexicon, puzzle, filled)

@@ -1,5 +1,6 @@
 import ./helpers {
-  Pieces, SmallWidth, other_readings, puzzle_of, started, typed_from, word_list_without, words_from,
+  Pieces, SmallWidth, other_readings, puzzle_of, with_clues, typed_from, word_list_without,
+  words_from,
 }
 
 fn ends(widths: [Width]) -> (Int?, Int?) { (widths.first(), widths.last()) }
@@ -105,7 +106,7 @@ test "every width's puzzle holds the saying, and has no other reading" (
   for width in to_compare(quote.squares.size, none, none) {
     puzzle = try_width(quote, [], lexicon, width).puzzle
     solved =
-      puzzle.squares.map(square => if square is :starter(letter) { :blank(letter) } else { square })
+      puzzle.squares.map(square => if square is :clue(letter) { :blank(letter) } else { square })
     expect quote.squares == solved
     expect other_readings(puzzle, listed) == []
   }
@@ -136,10 +137,10 @@ test "readings and starters are those of the puzzle that has the shown words" (
   expect made.rivals.count == other_readings(bare, listed, enough: limits.readings).size
 
   places: List<Size> = List.filled_by(quote.squares.size, at => at)
-  chosen = places.filter(at => made.puzzle.squares[at] is :starter(_))
-  expect made.puzzle == started(bare, chosen) and made.starters == chosen.size
+  chosen = places.filter(at => made.puzzle.squares[at] is :clue(_))
+  expect made.puzzle == with_clues(bare, chosen) and made.starters == chosen.size
   expect other_readings(made.puzzle, listed) == []
   for dropped in chosen {
-    expect other_readings(started(bare, chosen.filter(at => at != dropped)), listed) != []
+    expect other_readings(with_clues(bare, chosen.filter(at => at != dropped)), listed) != []
   }
 }
