@@ -92,11 +92,11 @@ pub fn with_clues(bare: Puzzle, places: [Size]) -> Puzzle {
 }
 
 // Returns the letters that each column is missing, in alphabetical order.
-pub fn pools_from(grid: [Text], width: Width, starters: [Size]) -> List<List<Text>> {
+pub fn pools_from(grid: [Text], width: Width, filled_in: [Size]) -> List<List<Text>> {
   var pools = List.filled(width, List<Text>())
   for letter in alphabet {
     for at, square in grid {
-      if square == letter and not starters.has(at) { pools[at % width].push(letter) }
+      if square == letter and not filled_in.has(at) { pools[at % width].push(letter) }
     }
   }
 

@@ -62,8 +62,9 @@ pub spec fn Puzzle.is_filled_as(self, grid: [Square]) -> Bool {
     }
 }
 
-pub spec fn Puzzle.shows(self, starters: Set<Size>) -> Bool {
-  every place in starters { @squares.get(place) is some(:clue(_) | :shown(_)) }
+// True if each of these squares has a clue or a shown letter.
+pub spec fn Puzzle.has_filled_in(self, places: Set<Size>) -> Bool {
+  every place in places { @squares.get(place) is some(:clue(_) | :shown(_)) }
 }
 
 // True if this is the other puzzle, with any number of its empty squares rightly filled in.
@@ -117,13 +118,15 @@ pub fn Puzzle.with_clue(self, place: Size) -> Puzzle {
   Puzzle(squares, @width)
 }
 
-// Returns the positions of the shown words' letters.
-pub fn Puzzle.shown_places(self) -> Set<Size> {
-  claim every place in result { @squares.get(place) is some(:shown(_)) }
+// Returns the positions that are filled in once a puzzle with no clues has these starters.
+pub fn Puzzle.filled_in_with(self, starters: Set<Size>) -> Set<Size> {
+  claim every place in result {
+    @squares.get(place) is some(:shown(_)) or starters.has(place)
+  }
 
   var places = Set<Size>()
   for at, square in @squares {
-    if square is :shown(_) { _ = places.add(at) }
+    if square is :shown(_) or starters.has(at) { _ = places.add(at) }
   }
 
   places

@@ -17,7 +17,7 @@ type Slot { places: List<Size>, fills: List<List<Tile>> }
 // What a slot may still hold: some of its fills, and the tiles that those put in each square.
 type Choice { fills: List<Size>, tiles: List<List<Tile>> }
 
-// `stock` says how many of each tile the saying has, starters included.
+// `stock` says how many of each tile the saying has, including any that are filled in.
 pub type Solver { slots: List<Slot>, stock: List<Size>, square_count: Size }
 
 // A search stops when it has found this many readings, or has looked at this many tiles.
@@ -80,24 +80,24 @@ pub fn Solver.new(quote: Saying, lexicon: Lexicon, width: Width) -> Solver {
   Solver { slots, stock, square_count: quote.squares.size }
 }
 
-// Counts the readings other than the saying that agree with the starters, which are given by their
-// positions among the squares.
-pub fn Solver.rivals(self, starters: Set<Size>, limits: Limits) -> Rivals {
+// Counts the readings other than the saying that agree with the letters that are filled in, which
+// are given by their positions among the squares.
+pub fn Solver.rivals(self, filled_in: Set<Size>, limits: Limits) -> Rivals {
   // A search that ends with no rival has missed none.
-  claim if result.is_ruled_out() { @has_one_reading(starters) }
+  claim if result.is_ruled_out() { @has_one_reading(filled_in) }
 
   var search = Search {
     limits,
     rivals: Rivals { count: 0, is_complete: true, disputes: List.filled(@square_count, 0) },
   }
 
-  @explore(@slots.map(slot => slot.choice_given(starters)), edit search)
+  @explore(@slots.map(slot => slot.choice_given(filled_in)), edit search)
   search.rivals
 }
 
 // For each square, returns how many wrong letters can't be ruled out without a search.
-pub fn Solver.doubts(self, starters: Set<Size>) -> List<Size> {
-  var choices = @slots.map(slot => slot.choice_given(starters)), steps: Size = 0
+pub fn Solver.doubts(self, filled_in: Set<Size>) -> List<Size> {
+  var choices = @slots.map(slot => slot.choice_given(filled_in)), steps: Size = 0
   if not @narrow(edit choices, edit steps) { panic("the saying itself is always a reading") }
 
   var doubts: List<Size> = List.filled(@square_count, 0)
@@ -118,9 +118,9 @@ fn tiles_of(letters: [Size], places: [Size], width: Width) -> List<Tile> {
   List.filled_by(letters.size, index => letters[index] * width + places[index] % width)
 }
 
-fn Slot.choice_given(self, starters: Set<Size>) -> Frozen<Choice> {
+fn Slot.choice_given(self, filled_in: Set<Size>) -> Frozen<Choice> {
   claim every fill in 0..@fills.size {
-    if @agrees(@fills[fill], starters) {
+    if @agrees(@fills[fill], filled_in) {
       result.fills.has(fill) and covers(result.tiles, @fills[fill])
     }
   }
@@ -128,10 +128,10 @@ fn Slot.choice_given(self, starters: Set<Size>) -> Frozen<Choice> {
   var fills: List<Size> = List.filled_by(@fills.size, fill => fill)
   for offset, place in @places {
     invariant every fill in 0..@fills.size {
-      if @agrees(@fills[fill], starters) { fills.has(fill) }
+      if @agrees(@fills[fill], filled_in) { fills.has(fill) }
     }
 
-    if starters.has(place) {
+    if filled_in.has(place) {
       fills.retain(fill => @fills[fill][offset] == @fills[0][offset])
     }
   }
@@ -348,20 +348,20 @@ pub spec fn Solver.is_for(self, quote: Saying, lexicon: Lexicon, width: Width) -
     }
 }
 
-pub spec fn Solver.has_one_reading(self, starters: Set<Size>) -> Bool {
+pub spec fn Solver.has_one_reading(self, filled_in: Set<Size>) -> Bool {
   every reading: Reading {
-    if @is_reading(reading, starters) { @is_saying(reading) }
+    if @is_reading(reading, filled_in) { @is_saying(reading) }
   }
 }
 
 // The tiles in each word's squares.
 pub spec data Reading { fills: List<List<Int>> }
 
-// Each slot has one of its fills, which agrees with the starters, and no tile is short or left
-// over.
-pub spec fn Solver.is_reading(self, reading: Reading, starters: Set<Size>) -> Bool {
+// Each slot has one of its fills, which agrees with the letters that are filled in, and no tile is
+// short or left over.
+pub spec fn Solver.is_reading(self, reading: Reading, filled_in: Set<Size>) -> Bool {
   reading.fills.size == @slots.size and @uses_stock(reading) and every index, slot in @slots {
-    slot.offers(reading.fills[index]) and slot.agrees(reading.fills[index], starters)
+    slot.offers(reading.fills[index]) and slot.agrees(reading.fills[index], filled_in)
   }
 }
 
@@ -384,8 +384,8 @@ spec fn Slot.offers(self, fill: [Int]) -> Bool {
   any number in 0..@fills.size { @is_fill(number, fill) }
 }
 
-spec fn Slot.agrees(self, fill: [Int], starters: Set<Size>) -> Bool {
+spec fn Slot.agrees(self, fill: [Int], filled_in: Set<Size>) -> Bool {
   fill.size == @places.size and every offset, place in @places {
-    if starters.has(place) { fill[offset] == @fills[0][offset] }
+    if filled_in.has(place) { fill[offset] == @fills[0][offset] }
   }
 }

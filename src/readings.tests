@@ -19,7 +19,7 @@ test "two words that line up can trade rows, or trade letters to make listed wor
   expect solver_of("cat dog", "cot dag", 5).rivals(Set(), generous).is_ruled_out()
 }
 
-test "a starter rules out the readings that disagree with it" {
+test "a letter that's filled in rules out the readings that disagree with it" {
   solver = solver_of("cat dog", "cot dag", 4)
   expect solver.rivals(Set.of([0]), generous).count == 1
   expect solver.rivals(Set.of([0, 5]), generous).is_ruled_out()
@@ -53,13 +53,13 @@ test "the count matches trying every drop" (
   quote = Saying.parse(typed_from(pieces))
   listed = word_list_without(omitted)
   answer = shown_from(pieces)
-  starters = clues_from(answer, each(0, given))
+  clues = clues_from(answer, each(0, given))
 
   limits = Limits { ..generous, readings: 1000 }
-  puzzle = with_clues(Puzzle(quote.squares, width), starters)
+  puzzle = with_clues(Puzzle(quote.squares, width), clues)
   expected = other_readings(puzzle, listed, enough: limits.readings)
   solver = Solver(quote, Lexicon(quote, listed.join("\n")), width)
-  rivals = solver.rivals(Set.of(starters), limits)
+  rivals = solver.rivals(Set.of(clues), limits)
   expect rivals.count == expected.size
   if expected.size == limits.readings { return }
 

@@ -4,22 +4,23 @@ import ./puzzle { Puzzle }
 import ./readings { Limits, Solver }
 import ./saying { Word }
 
-// Given a puzzle with no starters yet, returns the positions of its shown letters and of the
-// starters that it needs. Where a search runs out of steps, the letter is filled in to be safe, so
-// tight limits cost starters but never a second reading.
+// Given a puzzle with no clues yet, returns the positions of the starters that it needs. Where a
+// search runs out of steps, the letter is filled in to be safe, so tight limits cost starters but
+// never a second reading.
 pub fn choose(bare: Puzzle, words: [Word], solver: Solver, limits: Limits) -> Set<Size> {
   require limits.readings > 0
 
-  // A search that ran to its end found no other reading.
-  claim solver.rivals(result, limits).is_ruled_out()
-  claim solver.has_one_reading(result)
+  // With these and the shown words filled in, a search that ran to its end found no other reading.
+  claim solver.rivals(bare.filled_in_with(result), limits).is_ruled_out()
+  claim solver.has_one_reading(bare.filled_in_with(result))
 
-  var puzzle = copy bare, chosen = bare.shown_places()
+  var puzzle = copy bare, chosen = Set<Size>()
   loop {
-    rivals = solver.rivals(chosen, limits)
+    filled_in = bare.filled_in_with(chosen)
+    rivals = solver.rivals(filled_in, limits)
     if rivals.is_ruled_out() { break }
 
-    weights = if rivals.count > 0 { rivals.disputes } else { solver.doubts(chosen) }
+    weights = if rivals.count > 0 { rivals.disputes } else { solver.doubts(filled_in) }
     place = most_useful(puzzle, words, weights)
     _ = chosen.add(place)
     puzzle = puzzle.with_clue(place)
@@ -27,9 +28,8 @@ pub fn choose(bare: Puzzle, words: [Word], solver: Solver, limits: Limits) -> Se
 
   // Later starters often do the work of earlier ones.
   for place in chosen.keys() {
-    if bare.squares[place] is :shown(_) { continue }
     others = chosen.difference(Set.of([place]))
-    if solver.rivals(others, limits).is_ruled_out() { chosen = others }
+    if solver.rivals(bare.filled_in_with(others), limits).is_ruled_out() { chosen = others }
   }
 
   chosen

@@ -93,12 +93,10 @@ pub fn try_width(quote: Saying, shown: [Word], lexicon: Lexicon, width: Width) -
 
   solver = Solver(quote, lexicon, width)
   bare = Puzzle.showing(quote, shown, width)
-  shown_places = bare.shown_places()
-  filled = starters.choose(bare, quote.words, solver, limits)
-  places = filled.difference(shown_places)
+  places = starters.choose(bare, quote.words, solver, limits)
   var puzzle = copy bare
   for done, place in places.keys() {
-    invariant puzzle.solves_to(quote) and puzzle.width == width
+    invariant puzzle.builds_on(bare)
     invariant puzzle.squares.count(square => square is :clue(_)) == done
     invariant every earlier in places.keys()[..done] {
       puzzle.squares.get(earlier) is some(:clue(_))
@@ -107,9 +105,11 @@ pub fn try_width(quote: Saying, shown: [Word], lexicon: Lexicon, width: Width) -
     puzzle = puzzle.with_clue(place)
   }
 
-  proof readings.one_reading_is_one_solution(solver, quote, lexicon, puzzle, filled)
+  // Only the proof uses this, but it needs a value that the code has.
+  filled_in = bare.filled_in_with(places)
+  proof readings.one_reading_is_one_solution(solver, quote, lexicon, puzzle, filled_in)
   Trial {
-    rivals: solver.rivals(shown_places, limits),
+    rivals: solver.rivals(bare.filled_in_with(starters: Set()), limits),
     starters: places.size,
     free_letters: giveaways.free_letter_count(puzzle),
     given_away: giveaways.given_away_words(puzzle, quote.words),

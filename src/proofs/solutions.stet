@@ -112,11 +112,11 @@ proof fn counts_are_the_same(
     == places.count(at => passes(piece_at(quote.squares, at), at % width))
 
   drops_are_the_same(puzzle, grid)
-  starters_cancel(quote, puzzle, grid, grid.size, passes)
+  filled_letters_cancel(quote, puzzle, grid, grid.size, passes)
 }
 
-// Starters count the same in both, so any difference is among the letters that were dropped.
-proof fn starters_cancel(
+// Filled-in letters count the same in both, so any difference is among those that were dropped.
+proof fn filled_letters_cancel(
   quote: Saying,
   puzzle: Puzzle,
   grid: [Square],
@@ -133,7 +133,7 @@ proof fn starters_cancel(
     == drops(grid, width, size).count(drop => passes(drop.letter, drop.column))
       - drops(puzzle.squares, width, size).count(drop => passes(drop.letter, drop.column))
 
-  if size > 0 { starters_cancel(quote, puzzle, grid, size - 1, passes) }
+  if size > 0 { filled_letters_cancel(quote, puzzle, grid, size - 1, passes) }
 }
 
 // Counting a tile word by word is the same as counting it square by square.
@@ -238,18 +238,18 @@ proof fn solution_is_a_reading(
   quote: Saying,
   lexicon: Lexicon,
   puzzle: Puzzle,
-  starters: Set<Size>,
+  filled_in: Set<Size>,
   grid: [Square],
 ) {
   require solver.is_for(quote, lexicon, puzzle.width),
     puzzle.solves_to(quote),
-    puzzle.shows(starters)
+    puzzle.has_filled_in(filled_in)
   require is_solution(grid, puzzle, quote, lexicon)
 
   spec width = puzzle.width
   spec fills = fills_of(lexicon, width, grid, quote.words)
   spec own = fills_of(lexicon, width, quote.squares, quote.words)
-  claim solver.is_reading(Reading { fills }, starters)
+  claim solver.is_reading(Reading { fills }, filled_in)
 
   letters_are_known(quote, lexicon, puzzle, grid)
   prove every tile, stock in solver.stock { times_used(fills, tile) == stock } by {
@@ -270,8 +270,8 @@ proof fn solution_is_a_reading(
     prove is_stocked(fills[index], own)
   }
 
-  prove every at in starters { piece_at(grid, at) == piece_at(quote.squares, at) }
-  prove every index, slot in solver.slots { slot.agrees(fills[index], starters) }
+  prove every at in filled_in { piece_at(grid, at) == piece_at(quote.squares, at) }
+  prove every index, slot in solver.slots { slot.agrees(fills[index], filled_in) }
 }
 
 // A grid with the saying's tiles has the saying's letters.
@@ -306,19 +306,19 @@ pub proof fn one_reading_is_one_solution(
   quote: Saying,
   lexicon: Lexicon,
   puzzle: Puzzle,
-  starters: Set<Size>,
+  filled_in: Set<Size>,
 ) {
   require solver.is_for(quote, lexicon, puzzle.width),
     puzzle.solves_to(quote),
-    puzzle.shows(starters)
-  require solver.has_one_reading(starters)
+    puzzle.has_filled_in(filled_in)
+  require solver.has_one_reading(filled_in)
 
   claim has_one_solution(puzzle, quote, lexicon)
 
   prove every grid: List<Square> {
     if is_solution(grid, puzzle, quote, lexicon) { grid == puzzle.squares }
   } by {
-    solution_is_a_reading(solver, quote, lexicon, puzzle, starters, grid)
+    solution_is_a_reading(solver, quote, lexicon, puzzle, filled_in, grid)
     prove solver.is_saying(Reading { fills: fills_of(lexicon, puzzle.width, grid, quote.words) })
 
     same_tiles_same_grid(quote, lexicon, puzzle, grid)
