@@ -1,6 +1,6 @@
 import ./helpers {
-  ManyPieces, PageWidth, alphabet, pools_from, puzzle_of, shown_from, with_clues, clues_from,
-  typed_from, words_from,
+  ManyPieces, PageWidth, alphabet, clues_from, pools_from, puzzle_of, solved_from, typed_from,
+  with_clues, words_from,
 }
 import ./puzzle { Width }
 import ./saying { Saying }
@@ -63,7 +63,7 @@ test "a shown word isn't given away, even if the pools above it spell it" {
 }
 
 test "a letter is free if its column has no other" (pieces: ManyPieces, width: PageWidth) {
-  grid = shown_from(pieces)
+  grid = solved_from(pieces)
   puzzle = puzzle_of(typed_from(pieces), width)
   for at, letter in grid {
     var has_choice = false
@@ -84,7 +84,7 @@ test "the words given away are those with no choice, and those in a line of the 
   quote = Saying.parse(typed_from(pieces))
   shown = words_from(quote, each(0, picked))
   shown_places = shown.flat_map(word => word.places())
-  grid = shown_from(pieces)
+  grid = solved_from(pieces)
   clues = clues_from(grid, each(0, given)).filter(at => not shown_places.has(at))
   pools = pools_from(grid, width, clues + shown_places)
 

@@ -4,9 +4,9 @@ import ./saying { Saying, Square, Word }
 
 pub fn puzzle_of(typed: Str, width: Width) -> Puzzle { Puzzle(Saying.parse(typed).squares, width) }
 
-// Generated sayings use only a few letters, so that they repeat within a column. `shown` is what
+// Generated sayings use only a few letters, so that they repeat within a column. `solved` is what
 // the solved grid should have, with a bar between its squares.
-pub table Piece | typed: Str         | shown: Str {
+pub table Piece | typed: Str         | solved: Str {
   a             | "a"                | "A"
   b             | "B"                | "B"
   c             | "c"                | "C"
@@ -62,11 +62,11 @@ pub const alphabet: List<Text> = ["A", "Á", "\u{1ea0}\u{301}", "B", "C"]
 // Ends with a letter, since a saying has to have one.
 pub fn typed_from(pieces: [Piece]) -> Text { pieces.map(piece => piece.typed).join("") + "c" }
 
-// Returns what each square of the solved grid should show, with a space for a dark one.
-pub fn shown_from(pieces: [Piece]) -> List<Text> {
+// Returns what each square of the solved grid should have, with a space for a dark one.
+pub fn solved_from(pieces: [Piece]) -> List<Text> {
   var grid = List<Text>()
   for piece in pieces {
-    for square in piece.shown.split('|') {
+    for square in piece.solved.split('|') {
       if square != " " or (grid.last() else " ") != " " { grid.push(square) }
     }
   }
@@ -169,7 +169,7 @@ pub fn word_list_without(omitted: u64) -> List<Text> {
 // grid, other than the saying, whose words are all listed or in the saying. A single column can
 // have millions, so it stops when it has `enough`.
 pub fn other_readings(puzzle: Puzzle, listed: [Text], enough: Size = 1) -> List<List<Text>> {
-  answer = puzzle.squares.map(square => shown(square))
+  answer = puzzle.squares.map(square => solved(square))
   known = listed + plain_words(answer)
   var found = List<List<Text>>()
   drop_letters(puzzle, puzzle.pools, [], known, enough, edit found)
@@ -199,7 +199,7 @@ fn drop_letters(
   }
 
   if square is not :blank(_) {
-    return drop_letters(puzzle, pools, grid + [shown(square)], known, enough, edit found)
+    return drop_letters(puzzle, pools, grid + [solved(square)], known, enough, edit found)
   }
 
   column = grid.size % puzzle.width
@@ -214,7 +214,7 @@ fn drop_letters(
 // A mark keeps any joiner that follows it, as an emoji has to, but a reader doesn't see that.
 pub fn visible(marks: Str) -> Text { marks.replace("\u{200d}", "") }
 
-fn shown(square: Square) -> Text {
+fn solved(square: Square) -> Text {
   match square {
     :blank(letter) | :clue(letter) | :shown(letter) => letter
     :mark(mark) => visible(mark)

@@ -1,6 +1,6 @@
 import ./helpers {
-  ManyPieces, PageWidth, Pieces, SmallWidth, other_readings, puzzle_of, shown_from, with_clues,
-  clues_from, typed_from, word_list_without, words_from,
+  ManyPieces, PageWidth, Pieces, SmallWidth, clues_from, other_readings, puzzle_of, solved_from,
+  typed_from, with_clues, word_list_without, words_from,
 }
 import ./lexicon { Lexicon }
 import ./puzzle { Width }
@@ -79,7 +79,7 @@ fn model(unhinted: Puzzle, words: [Word], request: Request) -> Hinted {
 fn unhinted_from(pieces: ManyPieces, width: Width, given: u32, picked: u32) -> Puzzle {
   quote = Saying.parse(typed_from(pieces))
   bare = Puzzle.showing(quote, words_from(quote, picked & (picked >> 7)), width)
-  clues = clues_from(shown_from(pieces), given & (given >> 7))
+  clues = clues_from(solved_from(pieces), given & (given >> 7))
   with_clues(bare, clues.filter(at => bare.squares[at] is :blank(_)))
 }
 

@@ -1,7 +1,7 @@
 // These tests read the SVG back by where things are drawn, as a reader would.
 import ./helpers {
-  ManyPieces, PageWidth, alphabet, plain_words, pools_from, puzzle_of, shown_from, with_clues,
-  clues_from, typed_from, visible, words_from,
+  ManyPieces, PageWidth, alphabet, clues_from, plain_words, pools_from, puzzle_of, solved_from,
+  typed_from, visible, with_clues, words_from,
 }
 import ./hints
 import ./saying { Saying }
@@ -29,7 +29,7 @@ fn content(element: Str) -> Text {
 // Returns the grid's squares in reading order, with _ for an empty one and # for a dark one.
 fn drawn_grid(svg: Str) -> Text {
   labels = elements(svg, "grid", "text")
-  var shown = ""
+  var grid = ""
   for box in elements(svg, "grid", "rect").sorted_by(box => (number(box, "y"), number(box, "x"))) {
     inside = labels.filter(label => {
       0 < number(label, "x") - number(box, "x") < 40
@@ -37,13 +37,13 @@ fn drawn_grid(svg: Str) -> Text {
     })
 
     if inside.is_empty() {
-      shown.add(if box.contains("fill=\"white\"") { "_" } else { "#" })
+      grid.add(if box.contains("fill=\"white\"") { "_" } else { "#" })
     }
 
-    for label in inside { shown.add(content(label)) }
+    for label in inside { grid.add(content(label)) }
   }
 
-  shown
+  grid
 }
 
 // Returns the letters above each of the grid's columns, from the top down.
@@ -64,7 +64,7 @@ fn drawn_answer(svg: Str) -> List<Text> {
   elements(svg, "answer", "text").map(line => content(line))
 }
 
-test "the grid shows clues and punctuation in place, and hides the other letters" {
+test "the grid has clues and punctuation in place, and hides the other letters" {
   var squares = puzzle_of("Don't go, dear!", 6).squares
   squares[6] = :clue("G")
   svg = draw(Puzzle(squares, 6), "", "")
@@ -81,7 +81,7 @@ test "a shown word is drawn as clues are" {
 test "any puzzle is drawn as it is" (pieces: ManyPieces, width: PageWidth, given: u32) {
   typed = typed_from(pieces)
   quote = Saying.parse(typed)
-  grid = shown_from(pieces)
+  grid = solved_from(pieces)
   clues = clues_from(grid, each(0, given))
   svg = draw(with_clues(Puzzle(quote.squares, width), clues), "Title", quote.text)
 
@@ -111,7 +111,7 @@ test "the picture has just the letters that the report says are filled in" (
   words = plain_words([visible(drawn_grid(svg)).replace("#", " ")])
   expect summary.filled_in(hinted, quote.words) == "Filled in: {words.join(" ")}"
 
-  grid = shown_from(pieces)
+  grid = solved_from(pieces)
   places: List<Size> = List.filled_by(grid.size, at => at)
   filled = places.filter(at => hinted.squares[at] is :clue(_) | :shown(_))
   expect drawn_pools(svg) == pools_from(grid, width, filled)

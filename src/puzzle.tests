@@ -1,5 +1,5 @@
 import ./helpers {
-  ManyPieces, PageWidth, pools_from, puzzle_of, shown_from, with_clues, clues_from, typed_from,
+  ManyPieces, PageWidth, clues_from, pools_from, puzzle_of, solved_from, typed_from, with_clues,
   words_from,
 }
 
@@ -41,7 +41,7 @@ test "pools rest on the grid" {
 }
 
 test "pools match the text's columns" (pieces: ManyPieces, width: PageWidth, given: u32) {
-  grid = shown_from(pieces)
+  grid = solved_from(pieces)
   clues = clues_from(grid, each(0, given))
   expect with_clues(puzzle_of(typed_from(pieces), width), clues).pools
     == pools_from(grid, width, clues)
@@ -51,5 +51,5 @@ test "shown words leave their pools" (pieces: ManyPieces, width: PageWidth, pick
   quote = Saying.parse(typed_from(pieces))
   shown = words_from(quote, picked)
   expect Puzzle.showing(quote, shown, width).pools
-    == pools_from(shown_from(pieces), width, shown.flat_map(word => word.places()))
+    == pools_from(solved_from(pieces), width, shown.flat_map(word => word.places()))
 }

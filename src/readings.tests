@@ -1,5 +1,5 @@
 import ./helpers {
-  Pieces, SmallWidth, other_readings, shown_from, with_clues, clues_from, typed_from,
+  Pieces, SmallWidth, clues_from, other_readings, solved_from, typed_from, with_clues,
   word_list_without,
 }
 import ./puzzle { Puzzle }
@@ -52,7 +52,7 @@ test "the count matches trying every drop" (
 ) {
   quote = Saying.parse(typed_from(pieces))
   listed = word_list_without(omitted)
-  answer = shown_from(pieces)
+  answer = solved_from(pieces)
   clues = clues_from(answer, each(0, given))
 
   limits = Limits { ..generous, readings: 1000 }

@@ -85,8 +85,8 @@ fn squares_of(text: Str) -> List<Square> {
     if not squares.is_empty() { squares.push(:gap) }
 
     // Capitals come first, because one letter can turn into several squares, as ﬁ and ŉ do.
-    shown = runs_of(chunk).map(run => capitals_of(run)).join("")
-    for run in runs_of(shown) {
+    capitals = runs_of(chunk).map(run => capitals_of(run)).join("")
+    for run in runs_of(capitals) {
       for piece in unicode.graphemes(run) {
         if not is_invisible(piece) { squares.push(square_of(piece)) }
       }

@@ -1,5 +1,5 @@
 import unicode
-import ./helpers { Apostrophe, LetterI, ManyPieces, plain_words, shown_from, typed_from }
+import ./helpers { Apostrophe, LetterI, ManyPieces, plain_words, solved_from, typed_from }
 
 fn spellings(typed: Str) -> List<Text> { Saying.parse(typed).words.map(word => word.text()) }
 
@@ -59,7 +59,7 @@ test "a saying needs a letter, and has to be printable" {
 
 test "the limit counts squares, however they were typed" (pieces: ManyPieces) {
   filler = each("!", "e\u{301}")
-  full = typed_from(pieces) + filler.repeat(500 - shown_from(pieces).size)
+  full = typed_from(pieces) + filler.repeat(500 - solved_from(pieces).size)
   expect Saying.parse(" \n{full}\u{ad} \n").squares.size == 500
   expect Saying.parse(full + filler) fails :too_long(501)
   expect Saying.parse("{full} \n ﬁ") fails :too_long(503)
@@ -80,7 +80,7 @@ test "every letter of any text is in exactly one word" (typed: Text) {
 }
 
 test "the words are those that a reader sees in the solved grid" (pieces: ManyPieces) {
-  expect spellings(typed_from(pieces)) == plain_words(shown_from(pieces))
+  expect spellings(typed_from(pieces)) == plain_words(solved_from(pieces))
 }
 
 // Characters that join, hide or change case in odd ways, which random text seldom puts side by
@@ -94,8 +94,8 @@ fn odd_text(picks: [u8]) -> Text {
 
 // Returns the characters that a reader sees, with any accents split off and put in one order.
 fn seen_in(text: Str) -> List<Char> {
-  shown = text.char_list().filter(c => not unicode.is_default_ignorable(c))
-  unicode.nfd(shown.map(c => "{c}").join("")).char_list()
+  seen = text.char_list().filter(c => not unicode.is_default_ignorable(c))
+  unicode.nfd(seen.map(c => "{c}").join("")).char_list()
 }
 
 fn in_capitals(chars: [Char]) -> Text {

@@ -1,7 +1,7 @@
 import random
 import ./helpers {
-  ManyPieces, PageWidth, Pieces, SmallWidth, alphabet, other_readings, plain_words, shown_from,
-  with_clues, typed_from, word_list_without,
+  ManyPieces, PageWidth, Pieces, SmallWidth, alphabet, other_readings, plain_words, solved_from,
+  typed_from, with_clues, word_list_without,
 }
 import ./lexicon { Lexicon }
 import ./puzzle { Width }
@@ -72,7 +72,7 @@ test "a reading that's planted in a long saying disagrees with a starter" (
   seed: u64,
   swaps: u8,
 ) {
-  answer = shown_from(pieces)
+  answer = solved_from(pieces)
   var planted = copy answer, rng = random.new(seed)
   for _ in 0..=swaps {
     at = rng.below(answer.size)

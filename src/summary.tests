@@ -1,5 +1,5 @@
 import ./helpers {
-  Pieces, SmallWidth, plain_words, shown_from, typed_from, word_list_without, words_from,
+  Pieces, SmallWidth, plain_words, solved_from, typed_from, word_list_without, words_from,
 }
 import ./lexicon { Lexicon }
 import ./saying { Saying }
@@ -18,7 +18,7 @@ test "each line of the report is a fact about the puzzle that was made" (
   comparison = widths.compare(quote, shown, lexicon, [width])
   trial = comparison.chosen()
 
-  grid = shown_from(pieces)
+  grid = solved_from(pieces)
   rows = grid.size.ceil_div(width).with_noun("row", "rows")
   starters = trial.puzzle.squares.count(square => square is :clue(_))
   var facts: List<Text> = [

@@ -1,5 +1,5 @@
 import ./helpers {
-  Pieces, SmallWidth, other_readings, puzzle_of, with_clues, typed_from, word_list_without,
+  Pieces, SmallWidth, other_readings, puzzle_of, typed_from, with_clues, word_list_without,
   words_from,
 }
 

@@ -92,12 +92,12 @@ def make(*options, shown_words=()):
     missing = [[] for _ in top_row]
     grid = ""
     for at, (box, character) in enumerate(zip(boxes, SAYING.upper().ljust(len(boxes)))):
-        shown = "".join(label.text for label in labels if is_inside(label, box))
-        if character.isalpha() and shown == "":
+        printed = "".join(label.text for label in labels if is_inside(label, box))
+        if character.isalpha() and printed == "":
             missing[at % len(top_row)].append(character)
             grid += "_"
         else:
-            assert shown == character.strip(), (at, shown, character)
+            assert printed == character.strip(), (at, printed, character)
             grid += character
         assert (box.get("fill") == "white") == character.isalpha(), at
 
