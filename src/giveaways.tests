@@ -30,7 +30,7 @@ test "clues can give away their own word, and the one that's left in the pools" 
   expect given_away("we go", 3, clues: [0, 1]) == ["WE", "GO"]
 }
 
-test "a word that can be read across the pools is given away" {
+test "a word that lines up in the pools is given away" {
   // The pools read CAT over DOZ, but CAG over DOT.
   expect given_away("cat doz", 4) == ["CAT", "DOZ"]
   expect given_away("cat dog", 4) == []
@@ -50,7 +50,7 @@ test "a word with two empty squares is still given away if the pools spell all o
   expect given_away("zoo zoo aaa", 4, clues: [0]) == ["ZOO", "ZOO"]
 }
 
-test "a word that runs on to the next row can't be read across the pools" {
+test "a word that runs on to the next row doesn't count as lining up" {
   // The pools read BCA over YXZ, and both words start in the third column.
   expect given_away("1 abc 1 zyx", 3) == []
 }
@@ -75,7 +75,7 @@ test "a letter is free if its column has no other" (pieces: ManyPieces, width: P
   }
 }
 
-test "the words given away are those with no choice, and those in a line of the pools" (
+test "the words given away are those that are all free, and those that line up in the pools" (
   pieces: ManyPieces,
   width: PageWidth,
   given: u32,
@@ -96,17 +96,17 @@ test "the words given away are those with no choice, and those in a line of the 
   var expected = List<Word>()
   for word in quote.words.filter(word => not shown.has(word)) {
     places = word.places()
-    has_no_choice = places.all(at => {
+    is_all_free = places.all(at => {
       clues.has(at) or pools[at % width].all(letter => letter == grid[at])
     })
 
     is_in_one_row = places.all(at => at / width == places[0] / width)
     empty = places.filter(at => not clues.has(at))
-    is_in_a_line = [places, empty].any(squares => {
+    is_lined_up = [places, empty].any(squares => {
       squares.size >= 3 and lines.any(line => squares.all(at => line[at % width] == grid[at]))
     })
 
-    if has_no_choice or (is_in_one_row and is_in_a_line) { expected.push(word) }
+    if is_all_free or (is_in_one_row and is_lined_up) { expected.push(word) }
   }
 
   puzzle = with_clues(Puzzle.showing(quote, shown, width), clues)

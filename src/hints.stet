@@ -31,7 +31,7 @@ pub fn add(unhinted: Puzzle, words: [Word], request: Request) -> Hinted {
   claim result.more <= (request.more else 0)
 
   // A hint never gives away a word.
-  claim exposes_no_more(result.puzzle, unhinted, words)
+  claim gives_away_no_more(result.puzzle, unhinted, words)
 
   begun = if request.first_letters { with_first_letters(unhinted, words) } else { unhinted }
   puzzle = with_more(begun, words, hidden_words(unhinted, words), request.more else 0)
@@ -43,18 +43,18 @@ pub fn with_first_letters(unhinted: Puzzle, words: [Word]) -> Puzzle {
   claim adds_only_first_letters(result, unhinted, words)
 
   // A first letter never gives away a word.
-  claim exposes_no_more(result, unhinted, words)
+  claim gives_away_no_more(result, unhinted, words)
 
   // One is only left out if filling it in as well would give away a word.
   claim every word in words {
     if result.squares.get(word.start) is some(:blank(_)) {
-      not exposes_no_more(result.with_clue(word.start), unhinted, words)
+      not gives_away_no_more(result.with_clue(word.start), unhinted, words)
     }
   }
 
   // None is left out if they can all go in together.
   claim if with_every_first_letter(unhinted, words) returns all_in {
-    if exposes_no_more(all_in, unhinted, words) { result == all_in }
+    if gives_away_no_more(all_in, unhinted, words) { result == all_in }
   }
 
   hidden = hidden_words(unhinted, words)
@@ -69,11 +69,11 @@ pub fn with_first_letters(unhinted: Puzzle, words: [Word]) -> Puzzle {
   loop {
     var has_changed = false
     for done, word in words {
-      invariant exposes_no_more(puzzle, unhinted, words)
+      invariant gives_away_no_more(puzzle, unhinted, words)
       invariant if not has_changed {
         every earlier in words[..done] {
           if puzzle.squares.get(earlier.start) is some(:blank(_)) {
-            not exposes_no_more(puzzle.with_clue(earlier.start), unhinted, words)
+            not gives_away_no_more(puzzle.with_clue(earlier.start), unhinted, words)
           }
         }
       }
@@ -105,12 +105,13 @@ fn with_every_first_letter(unhinted: Puzzle, words: [Word]) -> Puzzle {
 // Places hints one at a time, until there are as many as are wanted or no square can take one.
 fn with_more(begun: Puzzle, words: [Word], hidden: [Word], wanted: Count) -> Puzzle {
   claim result.builds_on(begun) and clue_count(result) <= clue_count(begun) + wanted
-  claim result == begun or every word in hidden { not giveaways.is_exposed(result, word) }
+  claim result == begun or every word in hidden { not giveaways.is_given_away_spec(result, word) }
   claim result == after_hints(begun, words, hidden, wanted)
 
   var puzzle = copy begun, placed = 0
   while placed < wanted {
-    invariant puzzle == begun or every word in hidden { not giveaways.is_exposed(puzzle, word) }
+    invariant puzzle == begun
+      or every word in hidden { not giveaways.is_given_away_spec(puzzle, word) }
     invariant puzzle == after_hints(begun, words, hidden, placed)
 
     place = next_place(puzzle, words, hidden) else break
@@ -174,9 +175,9 @@ pub proof fn one_more_builds_on(unhinted: Puzzle, words: [Word], request: Reques
 }
 
 // True if every word that the puzzle gives away is given away without its hints too.
-spec fn exposes_no_more(puzzle: Puzzle, unhinted: Puzzle, words: [Word]) -> Bool {
+spec fn gives_away_no_more(puzzle: Puzzle, unhinted: Puzzle, words: [Word]) -> Bool {
   every word in words {
-    if giveaways.is_exposed(puzzle, word) { giveaways.is_exposed(unhinted, word) }
+    if giveaways.is_given_away_spec(puzzle, word) { giveaways.is_given_away_spec(unhinted, word) }
   }
 }
 

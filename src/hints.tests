@@ -27,7 +27,7 @@ fn given_away(puzzle: Puzzle, words: [Word]) -> List<Word> {
 }
 
 test "hints go to the emptiest word, then the longest, and then the earliest" {
-  // In one column, no word can be read across, and every square has a choice.
+  // In one column, no word can line up, and every square has a choice.
   expect hint_order("ab c'd efg", 1) == [7, 0, 3, 8]
   expect hint_order("ab c'd efg", 1, clues: [7]) == [0, 3, 8]
 }

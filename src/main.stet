@@ -167,7 +167,8 @@ fn run(options: Options) {
         any read_shown(_, _) returned asked {
           compared.has(unhinted.width) and every width in compared {
             other = widths.try_width(said, asked, known, width).puzzle
-            giveaways.exposure(unhinted, said.words) <= giveaways.exposure(other, said.words)
+            giveaways.giveaway_counts(unhinted, said.words)
+              <= giveaways.giveaway_counts(other, said.words)
           }
         }
       }
@@ -182,7 +183,8 @@ fn run(options: Options) {
           every width in widths.to_compare(said.squares.size, none, none) {
             other = widths.try_width(said, asked, known, width).puzzle
             width > at_most
-              or giveaways.exposure(unhinted, said.words) <= giveaways.exposure(other, said.words)
+              or giveaways.giveaway_counts(unhinted, said.words)
+                <= giveaways.giveaway_counts(other, said.words)
           }
         }
       }
@@ -201,7 +203,9 @@ fn run(options: Options) {
           and request == hints.Request { first_letters: options.first_letters, more: options.hints }
           and drawn.builds_on(unhinted)
           and every word in said.words {
-            if giveaways.is_exposed(drawn, word) { giveaways.is_exposed(unhinted, word) }
+            if giveaways.is_given_away_spec(drawn, word) {
+              giveaways.is_given_away_spec(unhinted, word)
+            }
           }
       }
     }
@@ -260,7 +264,9 @@ fn run(options: Options) {
     any read_saying(_) returned said {
       any picture.draw(drawn, _, _) returned _ {
         report.given_away
-          == said.words.filter(word => giveaways.is_exposed(drawn, word)).map(word => word.text())
+          == said.words
+            .filter(word => giveaways.is_given_away_spec(drawn, word))
+            .map(word => word.text())
       }
     }
   }

@@ -85,10 +85,10 @@ pub fn try_width(quote: Saying, shown: [Word], lexicon: Lexicon, width: Width) -
   // What the trial reports is true of its own puzzle.
   claim result.given_away
     == quote.words
-      .filter(word => giveaways.is_exposed(result.puzzle, word))
+      .filter(word => giveaways.is_given_away_spec(result.puzzle, word))
       .map(word => word.text())
   claim (result.given_away.size, result.free_letters)
-    == giveaways.exposure(result.puzzle, quote.words)
+    == giveaways.giveaway_counts(result.puzzle, quote.words)
   claim result.starters == result.puzzle.squares.count(square => square is :clue(_))
 
   solver = Solver(quote, lexicon, width)
