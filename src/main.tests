@@ -3,15 +3,51 @@ import shlex
 import server/scenarios { CommandResult, read_file, run_command, write_file }
 import ./helpers { Apostrophe, LetterI, Pieces, typed_from, word_list_without }
 
+// ---- What the tests share ----
+
 const word_list = "a\nbe\ncat\ncot\ndag\ndog\nkind\n"
+
+const dear_words = "you\nwon't\ndon't\ndear\nwear\n"
+
+const scissors_words = "never\nlend\nyour\ngood\nscissors\n"
+
+const hands = "'Many hands make light work.' --first-letters"
+const hands_words = "many\nhands\nmake\nlight\nwork\n"
+
+const turkish_words = "iyi\ndost\nkara\ngünde\nbelli\nolur\n"
+
+const example_words: [u8] = embed "../examples/words.txt"
+
+// This is how the program is handed the byte E9 when it isn't part of a character.
+const stray_byte = system.decode_file_name([0xe9])
 
 fn with_tool(scene: fn()) {
   scenarios.run(main, autostart: false, files: [("words", word_list)], scene)
 }
 
+// Returns the report of a run that succeeds.
+fn report_of(arguments: Str, listed: Str) -> List<Text> {
+  write_file("words", listed)
+  made = run_command("{arguments} -w words -o p.svg")
+  expect made.exit_code == 0 and made.stdout == ""
+  made.stderr.lines().map(line => Text(line))
+}
+
 fn refusal(exit_code: Int, message: Str) -> CommandResult {
   CommandResult { exit_code, stderr: "dropquote: {message}\n" }
 }
+
+// Tries the command with its picture printed, saved to a new file and saved over an old one.
+fn expect_refused(arguments: Str, expected: CommandResult, input: Str = "") {
+  write_file("old.svg", "last month's puzzle")
+  for out in ["", "-o new.svg", "-o old.svg"] {
+    expect run_command("{arguments} {out}", input) == expected
+  }
+
+  expect read_file("new.svg") is none and read_file("old.svg") == "last month's puzzle"
+}
+
+// ---- Input, output and options ----
 
 test "the saying comes from an argument or standard input, and is printed or saved" with scenarios {
   with_tool(() => {
@@ -23,53 +59,21 @@ test "the saying comes from an argument or standard input, and is printed or sav
   })
 }
 
-test "widths are compared, and the best is the one that's drawn" with scenarios {
+const dont_fret_picture: [u8] = embed "golden/dont_fret.svg"
+
+test "a whole picture is as it should be, byte for byte" with scenarios {
   with_tool(() => {
-    compared = run_command("'Cat, dog' -w words --min-width 4 --max-width 8 --compare")
-    expect compared.stderr == """
-      width  rows  competing  starters  free letters  words given away
-        * 4     2          0         0             2  -
-          5     2          3         2             4  -
-          6     2          0         0             2  -
-          7     2          0         0             4  -
-          8     1          0         0             6  CAT DOG
-
-      Width 4, 2 rows. Competing readings: 0. Starter letters: 0.
-
-      """
-    expect compared.stdout == run_command("'Cat, dog' -w words --width 4").stdout
-  })
-}
-
-test "starters are drawn and reported" with scenarios {
-  with_tool(() => {
-    made = run_command("'cat dog' -w words --width 4 --title Pets")
-    expect made.stderr == "Width 4, 2 rows. Competing readings: 3. Starter letters: 2.\n"
-    expect made.stdout.contains("\"#a3402a\">C</text>")
-      and made.stdout.contains("\"#a3402a\">A</text>")
-    expect made.stdout.contains(">Pets</text>")
-  })
-}
-
-test "the maker hears of words that are given away or unlisted" with scenarios {
-  with_tool(() => {
-    expect run_command("Zelda -w words --width 5").stderr == """
-      Width 5, 1 row. Competing readings: 0. Starter letters: 0.
-      This puzzle gives away: ZELDA
-      Not in the word list: ZELDA
-
-      """
-  })
-}
-
-test "a saying that can't make a puzzle is refused" with scenarios {
-  with_tool(() => {
-    expect run_command("'1 2 3' -w words") == refusal(1, "the saying has no letters")
-    expect run_command("-w words", input: [0xff]) == refusal(1, "the saying isn't UTF-8")
-    expect run_command("-w words", input: "a\u{1}")
-      == refusal(1, "the saying has a character that can't be printed: U+0001")
-    expect run_command("Hi -w words --width 3")
-      == refusal(1, "the saying is too short for that width: it has 2 squares")
+    write_file("words", "don't\nfret\n")
+    made = run_command(
+      "-w words --width 6 --show zoë --hints 1 --title 'Gran\u{c}& Co'",
+      input: "Don't  fret,\nZoë!\n",
+    )
+    expect made.exit_code == 0 and made.stdout.bytes == dont_fret_picture
+    expect made.stderr.lines() == [
+      "Width 6, 3 rows. Competing readings: 0. Starter letters: 0.",
+      "Hints: 1 of 1.",
+      "Filled in: D__'_ ____ ZOË",
+    ]
   })
 }
 
@@ -95,7 +99,69 @@ test "a wrong option exits with 2, and a failed save with 3" with scenarios {
   })
 }
 
-const dear_words = "you\nwon't\ndon't\ndear\nwear\n"
+test "a sum, a width beyond the saying and an --out that won't do are each refused" with scenarios {
+  with_tool(() => {
+    write_file("words", "be\nkind\n")
+    expect run_command("'1 + 1 = 2' -w words") == refusal(1, "the saying has no letters")
+    expect run_command("'Be kind.' --min-width 9 -w words")
+      == refusal(1, "the saying is too short for that width: it has 8 squares")
+    expect run_command("'Be kind.' -w words -o ./words")
+      == refusal(2, "--out would overwrite the word list")
+    expect run_command("'Be kind.' -w words -o missing/p.svg")
+      == refusal(3, "the puzzle couldn't be written: \"missing/p.svg\": no such file or folder")
+  })
+}
+
+test "an argument that isn't UTF-8 is refused in those words" with scenarios {
+  with_tool(() => {
+    expect_refused("'Caf{stray_byte} au lait' -w words", refusal(1, "the saying isn't UTF-8"))
+    expect_refused("Hi -w words --title Caf{stray_byte}", refusal(2, "the title isn't UTF-8"))
+  })
+}
+
+test "for any other option, the last one counts" with scenarios {
+  last = "'cat dog' -w words --width 4 --title Pets --hints 0"
+  with_tool(() => {
+    expect run_command("-w lost --width 2 --title Farm --hints 3 {last}") == run_command(last)
+  })
+}
+
+// ---- The saying ----
+
+test "a saying that can't make a puzzle is refused" with scenarios {
+  with_tool(() => {
+    expect run_command("'1 2 3' -w words") == refusal(1, "the saying has no letters")
+    expect run_command("-w words", input: [0xff]) == refusal(1, "the saying isn't UTF-8")
+    expect run_command("-w words", input: "a\u{1}")
+      == refusal(1, "the saying has a character that can't be printed: U+0001")
+    expect run_command("Hi -w words --width 3")
+      == refusal(1, "the saying is too short for that width: it has 2 squares")
+  })
+}
+
+test "a saying of more than 500 squares is refused" with scenarios {
+  with_tool(() => {
+    write_file("words", "a\nab\n")
+    expect_refused(
+      "-w words",
+      refusal(1, "the saying is too long: it has 501 squares, and the limit is 500"),
+      input: "ab ".repeat(166) + "ab.\n",
+    )
+  })
+}
+
+test "a saying of just 500 squares is allowed, however much white space it has" with scenarios {
+  with_tool(() => {
+    write_file("words", "a\nab\n")
+    typed = "  ab".repeat(6) + " ab".repeat(160) + " a.\n"
+    made = run_command("--width 25 -w words -o p.svg", input: typed)
+    expect made.exit_code == 0
+      and made.stdout == ""
+      and made.stderr.starts_with("Width 25, 20 rows.")
+  })
+}
+
+// ---- Apostrophes and the letter I ----
 
 test "an odd apostrophe doesn't hide a competing reading" with scenarios {
   report = "Width 7, 3 rows. Competing readings: 1. Starter letters: 1.\n"
@@ -147,15 +213,32 @@ test "the puzzle and its report are the same whichever apostrophes are typed" (
   })
 }
 
-// Tries the command with its picture printed, saved to a new file and saved over an old one.
-fn expect_refused(arguments: Str, expected: CommandResult, input: Str = "") {
-  write_file("old.svg", "last month's puzzle")
-  for out in ["", "-o new.svg", "-o old.svg"] {
-    expect run_command("{arguments} {out}", input) == expected
-  }
-
-  expect read_file("new.svg") is none and read_file("old.svg") == "last month's puzzle"
+test "İ is a capital of i" with scenarios {
+  with_tool(() => {
+    expect report_of("'İyi dost kara günde belli olur.' --show iyi", turkish_words) == [
+      "Width 8, 4 rows. Competing readings: 0. Starter letters: 0.",
+      "Filled in: IYI ____ ____ _____ _____ ____",
+    ]
+  })
 }
+
+test "only the answer shows how an I was typed in the saying, the list or --show" (
+  in_saying: LetterI,
+  in_list: LetterI,
+  in_show: LetterI,
+) with scenarios {
+  plain = "iyi dost kara günde belli olur."
+  typed = plain.replace("i", in_saying.typed)
+  with_tool(() => {
+    write_file("plain", turkish_words)
+    write_file("words", turkish_words.replace("i", in_list.typed))
+    expected = run_command("'{plain}' -w plain --show iyi --compare")
+    expect run_command("'{typed}' -w words --show {in_show.typed}yi --compare")
+      == CommandResult { ..expected, stdout: expected.stdout.replace(plain, typed) }
+  })
+}
+
+// ---- The title ----
 
 test "a title that can't be printed is refused" with scenarios {
   with_tool(() => {
@@ -164,6 +247,21 @@ test "a title that can't be printed is refused" with scenarios {
       "\"You won't, dear.\" -w words --title 'Gran\u{7}ma'",
       refusal(2, "the title has a character that can't be printed: U+0007"),
     )
+  })
+}
+
+test "a title is refused for just the characters that a saying is" (first: Char, last: Char)
+    with scenarios {
+  text = "a{first}b{last}"
+  with_tool(() => {
+    as_saying = run_command(shlex.join(["-w", "words", text]))
+    as_title = run_command(shlex.join(["Hi", "-w", "words", "--title", text]))
+    if as_saying.exit_code == 0 {
+      expect as_title.exit_code == 0
+    } else {
+      expect as_title
+        == CommandResult { exit_code: 2, stderr: as_saying.stderr.replace("saying", "title") }
+    }
   })
 }
 
@@ -185,54 +283,109 @@ test "a form feed or a vertical tab in a title acts as a space" with scenarios {
   })
 }
 
-test "a title is refused for just the characters that a saying is" (first: Char, last: Char)
-    with scenarios {
-  text = "a{first}b{last}"
+test "a title with emoji leaves the puzzle as it is" with scenarios {
+  hearts = "❤️".repeat(8)
   with_tool(() => {
-    as_saying = run_command(shlex.join(["-w", "words", text]))
-    as_title = run_command(shlex.join(["Hi", "-w", "words", "--title", text]))
-    if as_saying.exit_code == 0 {
-      expect as_title.exit_code == 0
-    } else {
-      expect as_title
-        == CommandResult { exit_code: 2, stderr: as_saying.stderr.replace("saying", "title") }
-    }
+    expect report_of("'Many hands make light work.' --title '{hearts} Gran {hearts}'", hands_words)
+      == ["Width 7, 4 rows. Competing readings: 0. Starter letters: 0."]
+    expect (read_file("p.svg") else "").contains(">{hearts} Gran</text>")
   })
 }
 
-test "a saying of more than 500 squares is refused" with scenarios {
+// ---- Widths ----
+
+test "widths are compared, and the best is the one that's drawn" with scenarios {
   with_tool(() => {
-    write_file("words", "a\nab\n")
-    expect_refused(
-      "-w words",
-      refusal(1, "the saying is too long: it has 501 squares, and the limit is 500"),
-      input: "ab ".repeat(166) + "ab.\n",
-    )
+    compared = run_command("'Cat, dog' -w words --min-width 4 --max-width 8 --compare")
+    expect compared.stderr == """
+      width  rows  competing  starters  free letters  words given away
+        * 4     2          0         0             2  -
+          5     2          3         2             4  -
+          6     2          0         0             2  -
+          7     2          0         0             4  -
+          8     1          0         0             6  CAT DOG
+
+      Width 4, 2 rows. Competing readings: 0. Starter letters: 0.
+
+      """
+    expect compared.stdout == run_command("'Cat, dog' -w words --width 4").stdout
   })
 }
 
-test "a saying of just 500 squares is allowed, however much white space it has" with scenarios {
+test "a --max-width above the usual widths still compares them" with scenarios {
+  typed = "Least said, soonest mended. A stitch in time saves nine. Waste not, want not. "
+    + "A place for everything, and everything in its place. Never go to bed angry."
   with_tool(() => {
-    write_file("words", "a\nab\n")
-    typed = "  ab".repeat(6) + " ab".repeat(160) + " a.\n"
-    made = run_command("--width 25 -w words -o p.svg", input: typed)
-    expect made.exit_code == 0
-      and made.stdout == ""
-      and made.stderr.starts_with("Width 25, 20 rows.")
+    expect report_of("'{typed}' " + each("", "--max-width 30"), listed: typed)
+      == ["Width 24, 7 rows. Competing readings: 0. Starter letters: 0."]
   })
 }
 
-// This is how the program is handed the byte E9 when it isn't part of a character.
-const stray_byte = system.decode_file_name([0xe9])
-
-test "an argument that isn't UTF-8 is refused in those words" with scenarios {
+test "a --max-width below the usual widest starts lower, to compare six" with scenarios {
   with_tool(() => {
-    expect_refused("'Caf{stray_byte} au lait' -w words", refusal(1, "the saying isn't UTF-8"))
-    expect_refused("Hi -w words --title Caf{stray_byte}", refusal(2, "the title isn't UTF-8"))
+    least = "'Least said, soonest mended.' --max-width 8 --hints 0 --compare"
+    expect report_of(least, "least\nsaid\nsoonest\nmended\n") == [
+      "width  rows  competing  starters  free letters  words given away",
+      "    3     9          0         0             0  -",
+      "    4     7          0         0             0  -",
+      "    5     6          0         0             0  -",
+      "  * 6     5          0         0             0  -",
+      "    7     4          0         0             1  -",
+      "    8     4          0         0             1  -",
+      "",
+      "Width 6, 5 rows. Competing readings: 0. Starter letters: 0.",
+      "Hints: 0 of 0.",
+      "Filled in: _____ ____ _______ ______",
+    ]
   })
 }
 
-const example_words: [u8] = embed "../examples/words.txt"
+test "a --min-width at the widest of the usual widths compares six" with scenarios {
+  with_tool(() => {
+    least = "'Least said, soonest mended.' --min-width 14 --compare"
+    expect report_of(least, "least\nsaid\nsoonest\nmended\n") == [
+      "width  rows  competing  starters  free letters  words given away",
+      "   14     2          0         0            10  LEAST",
+      " * 15     2          0         0             8  -",
+      "   16     2          0         0             8  -",
+      "   17     2          0         0             8  -",
+      "   18     2          0         0            10  -",
+      "   19     2          0         0            12  SAID SOONEST",
+      "",
+      "Width 15, 2 rows. Competing readings: 0. Starter letters: 0.",
+    ]
+  })
+}
+
+// ---- Starters and the report ----
+
+test "starters are drawn and reported" with scenarios {
+  with_tool(() => {
+    made = run_command("'cat dog' -w words --width 4 --title Pets")
+    expect made.stderr == "Width 4, 2 rows. Competing readings: 3. Starter letters: 2.\n"
+    expect made.stdout.contains("\"#a3402a\">C</text>")
+      and made.stdout.contains("\"#a3402a\">A</text>")
+    expect made.stdout.contains(">Pets</text>")
+  })
+}
+
+test "the count of competing readings stops at 1,000" with scenarios {
+  with_tool(() => {
+    expect report_of("'ab cd ef gh ij kl mn' --width 3", "ab\n")[0]
+      .starts_with("Width 3, 7 rows. Competing readings: 1000+.")
+  })
+}
+
+test "the maker hears of words that are given away or unlisted" with scenarios {
+  with_tool(() => {
+    expect run_command("Zelda -w words --width 5").stderr == """
+      Width 5, 1 row. Competing readings: 0. Starter letters: 0.
+      This puzzle gives away: ZELDA
+      Not in the word list: ZELDA
+
+      """
+  })
+}
 
 test "words that are given away are only said to be so in this puzzle" with scenarios {
   with_tool(() => {
@@ -249,15 +402,26 @@ test "words that are given away are only said to be so in this puzzle" with scen
   })
 }
 
-// Returns the report of a run that succeeds.
-fn report_of(arguments: Str, listed: Str) -> List<Text> {
-  write_file("words", listed)
-  made = run_command("{arguments} -w words -o p.svg")
-  expect made.exit_code == 0 and made.stdout == ""
-  made.stderr.lines().map(line => Text(line))
+test "a report with every kind of line has them in order" with scenarios {
+  pair = "'Never lend Zelda a pair of your good scissors.'"
+  options = "--min-width 17 --max-width 18 --show Zelda --first-letters --hints 2 --compare"
+  with_tool(() => {
+    expect report_of("{pair} {options}", "never\nlend\na\npair\nof\nyour\ngood\n") == [
+      "width  rows  competing  starters  free letters  words given away",
+      " * 17     3          0         0             5  YOUR",
+      "   18     3          0         0             8  YOUR GOOD",
+      "",
+      "Width 17, 3 rows. Competing readings: 0. Starter letters: 0.",
+      "This puzzle gives away: YOUR",
+      "Not in the word list: SCISSORS",
+      "First letters: 5.",
+      "Hints: 2 of 2.",
+      "Filled in: N____ L___ ZELDA _ P___ _F Y___ G___ _C______",
+    ]
+  })
 }
 
-const scissors_words = "never\nlend\nyour\ngood\nscissors\n"
+// ---- --show ----
 
 test "shown words are filled in, and aren't reported as given away or unlisted" with scenarios {
   with_tool(() => {
@@ -315,6 +479,52 @@ test "words that can't be shown are refused" with scenarios {
     expect_refused("{show} not{stray_byte}", refusal(2, "--show isn't UTF-8"))
   })
 }
+
+test "a second --show adds to the first, and doesn't excuse it" with scenarios {
+  scissors = "'Never lend Zelda your good scissors.'"
+  with_tool(() => {
+    expect report_of("{scissors} --show Zelda --show scissors", scissors_words) == [
+      "Width 6, 6 rows. Competing readings: 0. Starter letters: 0.",
+      "Filled in: _____ ____ ZELDA ____ ____ SCISSORS",
+    ]
+    expect_refused(
+      "{scissors} --show Zebra --show scissors -w words",
+      refusal(2, "--show asks for what isn't in the saying: ZEBRA"),
+    )
+  })
+}
+
+// What a --show may hold, for the saying "Don't go, Zoë".
+table Asked   | typed: Str | has_word: Bool = true {
+  first       | "don’t"
+  second      | "GO,"
+  third       | "zoë"
+  two         | "zoë go"
+  first_half  | "don"
+  second_half | "'t"
+  unprintable | "go\u{7}"
+  empty       | ""         | false
+  marks       | "7 ?"      | false
+}
+
+type FewAsked = List<Asked> where 1 <= it.size <= 4
+
+test "several --show act as one with all their words, unless one has none" (asked: FewAsked)
+    with scenarios {
+  command = "\"Don't go, Zoë\" -w words"
+  with_tool(() => {
+    apart = asked.map(one => shlex.join(["--show", one.typed])).join(" ")
+    together = shlex.join(["--show", asked.map(one => Text(one.typed)).join(" ")])
+    expect run_command("{command} {apart}")
+      == if asked.has(:unprintable) or asked.all(one => one.has_word) {
+        run_command("{command} {together}")
+      } else {
+        refusal(2, "--show has no words")
+      }
+  })
+}
+
+// ---- --hints ----
 
 test "hints are placed until there are enough, or no square can take one" with scenarios {
   with_tool(() => {
@@ -385,8 +595,7 @@ test "hints change neither the comparison nor the report's first line" (
   })
 }
 
-const hands = "'Many hands make light work.' --first-letters"
-const hands_words = "many\nhands\nmake\nlight\nwork\n"
+// ---- --first-letters ----
 
 test "each word's first letter is filled in, even where its pool offers no other" with scenarios {
   with_tool(() => {
@@ -472,15 +681,6 @@ test "first letters give away no word, even if none can then go in" with scenari
   })
 }
 
-test "--first-letters takes no value, and is in the help" with scenarios {
-  with_tool(() => {
-    expect run_command("--first-letters Hi -w words").exit_code == 0
-    expect run_command("Hi -w words --first-letters=2").exit_code == 2
-    expect run_command("--help").stdout
-      .contains("--first-letters   fill in each word's first letter")
-  })
-}
-
 test "a first letter is left out if the rest of its word would line up in the pools"
     with scenarios {
   with_tool(() => {
@@ -506,191 +706,11 @@ test "a word that lines up in the pools is still reported once it has its first 
   })
 }
 
-test "a --max-width above the usual widths still compares them" with scenarios {
-  typed = "Least said, soonest mended. A stitch in time saves nine. Waste not, want not. "
-    + "A place for everything, and everything in its place. Never go to bed angry."
+test "--first-letters takes no value, and is in the help" with scenarios {
   with_tool(() => {
-    expect report_of("'{typed}' " + each("", "--max-width 30"), listed: typed)
-      == ["Width 24, 7 rows. Competing readings: 0. Starter letters: 0."]
-  })
-}
-
-test "a --min-width at the widest of the usual widths compares six" with scenarios {
-  with_tool(() => {
-    least = "'Least said, soonest mended.' --min-width 14 --compare"
-    expect report_of(least, "least\nsaid\nsoonest\nmended\n") == [
-      "width  rows  competing  starters  free letters  words given away",
-      "   14     2          0         0            10  LEAST",
-      " * 15     2          0         0             8  -",
-      "   16     2          0         0             8  -",
-      "   17     2          0         0             8  -",
-      "   18     2          0         0            10  -",
-      "   19     2          0         0            12  SAID SOONEST",
-      "",
-      "Width 15, 2 rows. Competing readings: 0. Starter letters: 0.",
-    ]
-  })
-}
-
-test "a second --show adds to the first, and doesn't excuse it" with scenarios {
-  scissors = "'Never lend Zelda your good scissors.'"
-  with_tool(() => {
-    expect report_of("{scissors} --show Zelda --show scissors", scissors_words) == [
-      "Width 6, 6 rows. Competing readings: 0. Starter letters: 0.",
-      "Filled in: _____ ____ ZELDA ____ ____ SCISSORS",
-    ]
-    expect_refused(
-      "{scissors} --show Zebra --show scissors -w words",
-      refusal(2, "--show asks for what isn't in the saying: ZEBRA"),
-    )
-  })
-}
-
-// What a --show may hold, for the saying "Don't go, Zoë".
-table Asked   | typed: Str | has_word: Bool = true {
-  first       | "don’t"
-  second      | "GO,"
-  third       | "zoë"
-  two         | "zoë go"
-  first_half  | "don"
-  second_half | "'t"
-  unprintable | "go\u{7}"
-  empty       | ""         | false
-  marks       | "7 ?"      | false
-}
-
-type FewAsked = List<Asked> where 1 <= it.size <= 4
-
-test "several --show act as one with all their words, unless one has none" (asked: FewAsked)
-    with scenarios {
-  command = "\"Don't go, Zoë\" -w words"
-  with_tool(() => {
-    apart = asked.map(one => shlex.join(["--show", one.typed])).join(" ")
-    together = shlex.join(["--show", asked.map(one => Text(one.typed)).join(" ")])
-    expect run_command("{command} {apart}")
-      == if asked.has(:unprintable) or asked.all(one => one.has_word) {
-        run_command("{command} {together}")
-      } else {
-        refusal(2, "--show has no words")
-      }
-  })
-}
-
-test "for any other option, the last one counts" with scenarios {
-  last = "'cat dog' -w words --width 4 --title Pets --hints 0"
-  with_tool(() => {
-    expect run_command("-w lost --width 2 --title Farm --hints 3 {last}") == run_command(last)
-  })
-}
-
-test "a title with emoji leaves the puzzle as it is" with scenarios {
-  hearts = "❤️".repeat(8)
-  with_tool(() => {
-    expect report_of("'Many hands make light work.' --title '{hearts} Gran {hearts}'", hands_words)
-      == ["Width 7, 4 rows. Competing readings: 0. Starter letters: 0."]
-    expect (read_file("p.svg") else "").contains(">{hearts} Gran</text>")
-  })
-}
-
-const turkish_words = "iyi\ndost\nkara\ngünde\nbelli\nolur\n"
-
-test "İ is a capital of i" with scenarios {
-  with_tool(() => {
-    expect report_of("'İyi dost kara günde belli olur.' --show iyi", turkish_words) == [
-      "Width 8, 4 rows. Competing readings: 0. Starter letters: 0.",
-      "Filled in: IYI ____ ____ _____ _____ ____",
-    ]
-  })
-}
-
-test "only the answer shows how an I was typed in the saying, the list or --show" (
-  in_saying: LetterI,
-  in_list: LetterI,
-  in_show: LetterI,
-) with scenarios {
-  plain = "iyi dost kara günde belli olur."
-  typed = plain.replace("i", in_saying.typed)
-  with_tool(() => {
-    write_file("plain", turkish_words)
-    write_file("words", turkish_words.replace("i", in_list.typed))
-    expected = run_command("'{plain}' -w plain --show iyi --compare")
-    expect run_command("'{typed}' -w words --show {in_show.typed}yi --compare")
-      == CommandResult { ..expected, stdout: expected.stdout.replace(plain, typed) }
-  })
-}
-
-const dont_fret_picture: [u8] = embed "golden/dont_fret.svg"
-
-test "a whole picture is as it should be, byte for byte" with scenarios {
-  with_tool(() => {
-    write_file("words", "don't\nfret\n")
-    made = run_command(
-      "-w words --width 6 --show zoë --hints 1 --title 'Gran\u{c}& Co'",
-      input: "Don't  fret,\nZoë!\n",
-    )
-    expect made.exit_code == 0 and made.stdout.bytes == dont_fret_picture
-    expect made.stderr.lines() == [
-      "Width 6, 3 rows. Competing readings: 0. Starter letters: 0.",
-      "Hints: 1 of 1.",
-      "Filled in: D__'_ ____ ZOË",
-    ]
-  })
-}
-
-test "a report with every kind of line has them in order" with scenarios {
-  pair = "'Never lend Zelda a pair of your good scissors.'"
-  options = "--min-width 17 --max-width 18 --show Zelda --first-letters --hints 2 --compare"
-  with_tool(() => {
-    expect report_of("{pair} {options}", "never\nlend\na\npair\nof\nyour\ngood\n") == [
-      "width  rows  competing  starters  free letters  words given away",
-      " * 17     3          0         0             5  YOUR",
-      "   18     3          0         0             8  YOUR GOOD",
-      "",
-      "Width 17, 3 rows. Competing readings: 0. Starter letters: 0.",
-      "This puzzle gives away: YOUR",
-      "Not in the word list: SCISSORS",
-      "First letters: 5.",
-      "Hints: 2 of 2.",
-      "Filled in: N____ L___ ZELDA _ P___ _F Y___ G___ _C______",
-    ]
-  })
-}
-
-test "a --max-width below the usual widest starts lower, to compare six" with scenarios {
-  with_tool(() => {
-    least = "'Least said, soonest mended.' --max-width 8 --hints 0 --compare"
-    expect report_of(least, "least\nsaid\nsoonest\nmended\n") == [
-      "width  rows  competing  starters  free letters  words given away",
-      "    3     9          0         0             0  -",
-      "    4     7          0         0             0  -",
-      "    5     6          0         0             0  -",
-      "  * 6     5          0         0             0  -",
-      "    7     4          0         0             1  -",
-      "    8     4          0         0             1  -",
-      "",
-      "Width 6, 5 rows. Competing readings: 0. Starter letters: 0.",
-      "Hints: 0 of 0.",
-      "Filled in: _____ ____ _______ ______",
-    ]
-  })
-}
-
-test "the count of competing readings stops at 1,000" with scenarios {
-  with_tool(() => {
-    expect report_of("'ab cd ef gh ij kl mn' --width 3", "ab\n")[0]
-      .starts_with("Width 3, 7 rows. Competing readings: 1000+.")
-  })
-}
-
-test "a sum, a width beyond the saying and an --out that won't do are each refused" with scenarios {
-  with_tool(() => {
-    write_file("words", "be\nkind\n")
-    expect run_command("'1 + 1 = 2' -w words") == refusal(1, "the saying has no letters")
-    expect run_command("'Be kind.' --min-width 9 -w words")
-      == refusal(1, "the saying is too short for that width: it has 8 squares")
-    expect run_command("'Be kind.' -w words -o ./words")
-      == refusal(2, "--out would overwrite the word list")
-    expect run_command("'Be kind.' -w words -o missing/p.svg")
-      == refusal(3, "the puzzle couldn't be written: \"missing/p.svg\": no such file or folder")
+    expect run_command("--first-letters Hi -w words").exit_code == 0
+    expect run_command("Hi -w words --first-letters=2").exit_code == 2
+    expect run_command("--help").stdout
+      .contains("--first-letters   fill in each word's first letter")
   })
 }
