@@ -5,17 +5,22 @@ import ./helpers { Apostrophe, LetterI, Pieces, typed_from, word_list_without }
 
 // ---- What the tests share ----
 
+// The file "words" starts out with this list.
 const word_list = "a\nbe\ncat\ncot\ndag\ndog\nkind\n"
 
+// Sayings that several tests use, quoted for the command line, and their word lists.
+const dear = "\"You won't, dear.\""
 const dear_words = "you\nwon't\ndon't\ndear\nwear\n"
-
-const scissors_words = "never\nlend\nyour\ngood\nscissors\n"
-
-const hands = "'Many hands make light work.' --first-letters"
+const hands = "'Many hands make light work.'"
 const hands_words = "many\nhands\nmake\nlight\nwork\n"
+const least = "'Least said, soonest mended.'"
+const least_words = "least\nsaid\nsoonest\nmended\n"
+const scissors = "'Never lend Zelda your good scissors.'"
+const scissors_words = "never\nlend\nyour\ngood\nscissors\n"
+const stitch = "'A stitch in time saves nine.'"
+const stitch_words = "a\nstitch\nin\ntime\nsaves\nnine\n"
 
 const turkish_words = "iyi\ndost\nkara\ngünde\nbelli\nolur\n"
-
 const example_words: [u8] = embed "../examples/words.txt"
 
 // This is how the program is handed the byte E9 when it isn't part of a character.
@@ -25,13 +30,16 @@ fn with_tool(scene: fn()) {
   scenarios.run(main, autostart: false, files: [("words", word_list)], scene)
 }
 
-// Returns the report of a run that succeeds.
-fn report_of(arguments: Str, listed: Str) -> List<Text> {
+// Returns the lines of the report, for a run that succeeds with this word list.
+fn report_of(arguments: Str, listed: [u8], input: Str = "") -> List<Text> {
   write_file("words", listed)
-  made = run_command("{arguments} -w words -o p.svg")
-  expect made.exit_code == 0 and made.stdout == ""
-  made.stderr.lines().map(line => Text(line))
+  made = run_command("{arguments} -w words -o p.svg", input)
+  expect made.exit_code == 0 and made.stdout == "" and made.stderr.ends_with("\n")
+  made.stderr.trim_suffix("\n").split('\n').map(line => Text(line))
 }
+
+// Returns the picture that `report_of` last saved.
+fn saved_picture() -> Text { read_file("p.svg") else panic("expected a picture") }
 
 fn refusal(exit_code: Int, message: Str) -> CommandResult {
   CommandResult { exit_code, stderr: "dropquote: {message}\n" }
@@ -82,7 +90,7 @@ test "the word list has to have words, and is never overwritten" with scenarios 
     write_file("empty", "\n")
     expect run_command("Hi -w empty") == refusal(2, "the word list has no words")
     expect run_command("Hi -w lost") == refusal(2, "\"lost\": no such file or folder")
-    expect run_command("Hi -w words -o ./words")
+    expect run_command("'Be kind.' -w words -o ./words")
       == refusal(2, "--out would overwrite the word list")
     expect read_file("words") == word_list
   })
@@ -94,19 +102,6 @@ test "a wrong option exits with 2, and a failed save with 3" with scenarios {
     expect run_command("Hi -w words --width 0").exit_code == 2
     expect run_command("Hi -w words --width 1 --max-width 2").exit_code == 2
     expect run_command("Hi -w words --min-width 2 --max-width 1").exit_code == 2
-    expect run_command("Hi -w words -o no/a.svg")
-      == refusal(3, "the puzzle couldn't be written: \"no/a.svg\": no such file or folder")
-  })
-}
-
-test "a sum, a width beyond the saying and an --out that won't do are each refused" with scenarios {
-  with_tool(() => {
-    write_file("words", "be\nkind\n")
-    expect run_command("'1 + 1 = 2' -w words") == refusal(1, "the saying has no letters")
-    expect run_command("'Be kind.' --min-width 9 -w words")
-      == refusal(1, "the saying is too short for that width: it has 8 squares")
-    expect run_command("'Be kind.' -w words -o ./words")
-      == refusal(2, "--out would overwrite the word list")
     expect run_command("'Be kind.' -w words -o missing/p.svg")
       == refusal(3, "the puzzle couldn't be written: \"missing/p.svg\": no such file or folder")
   })
@@ -119,7 +114,7 @@ test "an argument that isn't UTF-8 is refused in those words" with scenarios {
   })
 }
 
-test "for any other option, the last one counts" with scenarios {
+test "if any option but --show is given twice, the last one counts" with scenarios {
   last = "'cat dog' -w words --width 4 --title Pets --hints 0"
   with_tool(() => {
     expect run_command("-w lost --width 2 --title Farm --hints 3 {last}") == run_command(last)
@@ -130,12 +125,17 @@ test "for any other option, the last one counts" with scenarios {
 
 test "a saying that can't make a puzzle is refused" with scenarios {
   with_tool(() => {
-    expect run_command("'1 2 3' -w words") == refusal(1, "the saying has no letters")
+    for digits in ["1 2 3", "1 + 1 = 2"] {
+      expect run_command("'{digits}' -w words") == refusal(1, "the saying has no letters")
+    }
+
     expect run_command("-w words", input: [0xff]) == refusal(1, "the saying isn't UTF-8")
     expect run_command("-w words", input: "a\u{1}")
       == refusal(1, "the saying has a character that can't be printed: U+0001")
     expect run_command("Hi -w words --width 3")
       == refusal(1, "the saying is too short for that width: it has 2 squares")
+    expect run_command("'Be kind.' --min-width 9 -w words")
+      == refusal(1, "the saying is too short for that width: it has 8 squares")
   })
 }
 
@@ -151,37 +151,29 @@ test "a saying of more than 500 squares is refused" with scenarios {
 }
 
 test "a saying of just 500 squares is allowed, however much white space it has" with scenarios {
+  typed = "  ab".repeat(6) + " ab".repeat(160) + " a.\n"
   with_tool(() => {
-    write_file("words", "a\nab\n")
-    typed = "  ab".repeat(6) + " ab".repeat(160) + " a.\n"
-    made = run_command("--width 25 -w words -o p.svg", input: typed)
-    expect made.exit_code == 0
-      and made.stdout == ""
-      and made.stderr.starts_with("Width 25, 20 rows.")
+    expect report_of("--width 25", "a\nab\n", input: typed)[0].starts_with("Width 25, 20 rows.")
   })
 }
 
 // ---- Apostrophes and the letter I ----
 
 test "an odd apostrophe doesn't hide a competing reading" with scenarios {
-  report = "Width 7, 3 rows. Competing readings: 1. Starter letters: 1.\n"
+  report: List<Text> = ["Width 7, 3 rows. Competing readings: 1. Starter letters: 1."]
   with_tool(() => {
-    write_file("plain", dear_words)
-    made = run_command("'You won‘t, dear.' --width 7 -w plain")
-    expect made.exit_code == 0 and made.stderr == report
-    expect made.stdout.contains(">‘</text>") and made.stdout.contains(">You won‘t, dear.</text>")
+    expect report_of("'You won‘t, dear.' --width 7", dear_words) == report
+    expect saved_picture().contains(">‘</text>")
+    expect saved_picture().contains(">You won‘t, dear.</text>")
 
-    write_file("odd", "you\nwon´t\ndon`t\ndear\nwear\n")
-    expect run_command("\"You won't, dear.\" --width 7 -w odd -o p.svg")
-      == CommandResult { stderr: report }
+    expect report_of("{dear} --width 7", "you\nwon´t\ndon`t\ndear\nwear\n") == report
   })
 }
 
 test "an odd apostrophe is punctuation unless it's between letters" with scenarios {
   with_tool(() => {
-    write_file("words", "the\nday\nit\n")
-    made = run_command("'‘Tis the dogs´ day, isn`t it?' -w words -o p.svg")
-    expect made.exit_code == 0 and made.stderr.ends_with("Not in the word list: TIS DOGS ISN'T\n")
+    expect report_of("'‘Tis the dogs´ day, isn`t it?'", "the\nday\nit\n").last()
+      == "Not in the word list: TIS DOGS ISN'T"
   })
 }
 
@@ -244,7 +236,7 @@ test "a title that can't be printed is refused" with scenarios {
   with_tool(() => {
     write_file("words", dear_words)
     expect_refused(
-      "\"You won't, dear.\" -w words --title 'Gran\u{7}ma'",
+      "{dear} -w words --title 'Gran\u{7}ma'",
       refusal(2, "the title has a character that can't be printed: U+0007"),
     )
   })
@@ -286,9 +278,9 @@ test "a form feed or a vertical tab in a title acts as a space" with scenarios {
 test "a title with emoji leaves the puzzle as it is" with scenarios {
   hearts = "❤️".repeat(8)
   with_tool(() => {
-    expect report_of("'Many hands make light work.' --title '{hearts} Gran {hearts}'", hands_words)
+    expect report_of("{hands} --title '{hearts} Gran {hearts}'", hands_words)
       == ["Width 7, 4 rows. Competing readings: 0. Starter letters: 0."]
-    expect (read_file("p.svg") else "").contains(">{hearts} Gran</text>")
+    expect saved_picture().contains(">{hearts} Gran</text>")
   })
 }
 
@@ -323,8 +315,7 @@ test "a --max-width above the usual widths still compares them" with scenarios {
 
 test "a --max-width below the usual widest starts lower, to compare six" with scenarios {
   with_tool(() => {
-    least = "'Least said, soonest mended.' --max-width 8 --hints 0 --compare"
-    expect report_of(least, "least\nsaid\nsoonest\nmended\n") == [
+    expect report_of("{least} --max-width 8 --hints 0 --compare", least_words) == [
       "width  rows  competing  starters  free letters  words given away",
       "    3     9          0         0             0  -",
       "    4     7          0         0             0  -",
@@ -342,8 +333,7 @@ test "a --max-width below the usual widest starts lower, to compare six" with sc
 
 test "a --min-width at the widest of the usual widths compares six" with scenarios {
   with_tool(() => {
-    least = "'Least said, soonest mended.' --min-width 14 --compare"
-    expect report_of(least, "least\nsaid\nsoonest\nmended\n") == [
+    expect report_of("{least} --min-width 14 --compare", least_words) == [
       "width  rows  competing  starters  free letters  words given away",
       "   14     2          0         0            10  LEAST",
       " * 15     2          0         0             8  -",
@@ -361,11 +351,11 @@ test "a --min-width at the widest of the usual widths compares six" with scenari
 
 test "starters are drawn and reported" with scenarios {
   with_tool(() => {
-    made = run_command("'cat dog' -w words --width 4 --title Pets")
-    expect made.stderr == "Width 4, 2 rows. Competing readings: 3. Starter letters: 2.\n"
-    expect made.stdout.contains("\"#a3402a\">C</text>")
-      and made.stdout.contains("\"#a3402a\">A</text>")
-    expect made.stdout.contains(">Pets</text>")
+    expect report_of("'cat dog' --width 4 --title Pets", word_list)
+      == ["Width 4, 2 rows. Competing readings: 3. Starter letters: 2."]
+    for drawn in ["\"#a3402a\">C</text>", "\"#a3402a\">A</text>", ">Pets</text>"] {
+      expect saved_picture().contains(drawn)
+    }
   })
 }
 
@@ -378,27 +368,24 @@ test "the count of competing readings stops at 1,000" with scenarios {
 
 test "the maker hears of words that are given away or unlisted" with scenarios {
   with_tool(() => {
-    expect run_command("Zelda -w words --width 5").stderr == """
-      Width 5, 1 row. Competing readings: 0. Starter letters: 0.
-      This puzzle gives away: ZELDA
-      Not in the word list: ZELDA
-
-      """
+    expect report_of("Zelda --width 5", word_list) == [
+      "Width 5, 1 row. Competing readings: 0. Starter letters: 0.",
+      "This puzzle gives away: ZELDA",
+      "Not in the word list: ZELDA",
+    ]
   })
 }
 
 test "words that are given away are only said to be so in this puzzle" with scenarios {
   with_tool(() => {
     // Another starter would hide every word at this width.
-    write_file("examples", example_words)
-    made =
-      run_command("'A place for everything, and everything in its place.' -w examples --width 18")
-    expect made.stderr.lines()[1] == "This puzzle gives away: ITS"
+    place = "'A place for everything, and everything in its place.' --width 18"
+    expect report_of(place, example_words)[1] == "This puzzle gives away: ITS"
 
-    write_file("words", "cat\ndog\n")
-    expect run_command("'Cat, dog' --width 8 -w words -o p.svg") == CommandResult {
-      stderr: "Width 8, 1 row. Competing readings: 0. Starter letters: 0.\nThis puzzle gives away: CAT DOG\n",
-    }
+    expect report_of("'Cat, dog' --width 8", "cat\ndog\n") == [
+      "Width 8, 1 row. Competing readings: 0. Starter letters: 0.",
+      "This puzzle gives away: CAT DOG",
+    ]
   })
 }
 
@@ -425,11 +412,11 @@ test "a report with every kind of line has them in order" with scenarios {
 
 test "shown words are filled in, and aren't reported as given away or unlisted" with scenarios {
   with_tool(() => {
-    expect report_of("'Never lend Zelda your good scissors.' --show zelda", scissors_words) == [
+    expect report_of("{scissors} --show zelda", scissors_words) == [
       "Width 6, 6 rows. Competing readings: 0. Starter letters: 0.",
       "Filled in: _____ ____ ZELDA ____ ____ ________",
     ]
-    expect report_of("\"You won't, dear.\" --width 7 --show WON‘T", dear_words) == [
+    expect report_of("{dear} --width 7 --show WON‘T", dear_words) == [
       "Width 7, 3 rows. Competing readings: 0. Starter letters: 0.",
       "This puzzle gives away: YOU",
       "Filled in: ___ WON'T ____",
@@ -446,15 +433,14 @@ test "shown words are filled in, and aren't reported as given away or unlisted" 
 }
 
 test "widths are compared with the shown words in" with scenarios {
+  command = "{scissors} --min-width 8 --max-width 9 --compare"
   with_tool(() => {
-    write_file("words", scissors_words)
-    command = "'Never lend Zelda your good scissors.' -w words --min-width 8 --max-width 9"
-    expect run_command("{command} --show zelda --compare").stderr.lines()[..3] == [
+    expect report_of("{command} --show zelda", scissors_words)[..3] == [
       "width  rows  competing  starters  free letters  words given away",
       "    8     5          1         1             2  -",
       "  * 9     4          0         0             2  -",
     ]
-    expect run_command("{command} --show good --compare").stderr.lines()[1]
+    expect report_of("{command} --show good", scissors_words)[1]
       == "    8     5          0         0             0  -"
   })
 }
@@ -481,7 +467,6 @@ test "words that can't be shown are refused" with scenarios {
 }
 
 test "a second --show adds to the first, and doesn't excuse it" with scenarios {
-  scissors = "'Never lend Zelda your good scissors.'"
   with_tool(() => {
     expect report_of("{scissors} --show Zelda --show scissors", scissors_words) == [
       "Width 6, 6 rows. Competing readings: 0. Starter letters: 0.",
@@ -528,19 +513,17 @@ test "several --show act as one with all their words, unless one has none" (aske
 
 test "hints are placed until there are enough, or no square can take one" with scenarios {
   with_tool(() => {
-    stitch_words = "a\nstitch\nin\ntime\nsaves\nnine\n"
-    expect report_of("'A stitch in time saves nine.' --hints 3", stitch_words) == [
+    expect report_of("{stitch} --hints 3", stitch_words) == [
       "Width 8, 4 rows. Competing readings: 0. Starter letters: 0.",
       "Hints: 3 of 3.",
       "Filled in: _ S_____ __ T___ S____ ____",
     ]
-    expect report_of("\"You won't, dear.\" --width 7 --hints 9", dear_words) == [
+    expect report_of("{dear} --width 7 --hints 9", dear_words) == [
       "Width 7, 3 rows. Competing readings: 1. Starter letters: 1.",
       "Hints: 2 of 9.",
       "Filled in: Y__ W__'_ _E__",
     ]
 
-    scissors = "'Never lend Zelda your good scissors.'"
     expect report_of("{scissors} --show Zelda --hints 6", scissors_words) == [
       "Width 6, 6 rows. Competing readings: 0. Starter letters: 0.",
       "Hints: 6 of 6.",
@@ -599,7 +582,7 @@ test "hints change neither the comparison nor the report's first line" (
 
 test "each word's first letter is filled in, even where its pool offers no other" with scenarios {
   with_tool(() => {
-    expect report_of(hands, hands_words) == [
+    expect report_of("{hands} --first-letters", hands_words) == [
       "Width 7, 4 rows. Competing readings: 0. Starter letters: 0.",
       "First letters: 5.",
       "Filled in: M___ H____ M___ L____ W___",
@@ -612,8 +595,7 @@ test "each word's first letter is filled in, even where its pool offers no other
       "Filled in: D__'_ S____ H___ B____ É______",
     ]
 
-    least = "'Least said, soonest mended.' --width 7 --first-letters"
-    expect report_of(least, "least\nsaid\nsoonest\nmended\n") == [
+    expect report_of("{least} --width 7 --first-letters", least_words) == [
       "Width 7, 4 rows. Competing readings: 0. Starter letters: 0.",
       "First letters: 4.",
       "Filled in: L____ S___ S______ M_____",
@@ -623,7 +605,7 @@ test "each word's first letter is filled in, even where its pool offers no other
 
 test "first letters that are starters or shown aren't counted" with scenarios {
   with_tool(() => {
-    expect report_of("{hands} --width 5", hands_words + "lake\nmight\n") == [
+    expect report_of("{hands} --first-letters --width 5", hands_words + "lake\nmight\n") == [
       "Width 5, 6 rows. Competing readings: 1. Starter letters: 1.",
       "First letters: 3.",
       "Filled in: M___ H____ M___ L____ ____",
@@ -640,13 +622,15 @@ test "first letters that are starters or shown aren't counted" with scenarios {
 
 test "more hints follow the first letters, and are counted apart" with scenarios {
   with_tool(() => {
-    expect report_of("{hands} --hints 3", hands_words) == [
+    expect report_of("{hands} --first-letters --hints 3", hands_words) == [
       "Width 7, 4 rows. Competing readings: 0. Starter letters: 0.",
       "First letters: 5.",
       "Hints: 3 of 3.",
       "Filled in: MA__ HA___ M___ LI___ W___",
     ]
-    expect report_of("{hands} --width 7 --hints 0", "many\nhands\nmake\nlight\n")[1..4]
+
+    without_work = hands_words.replace("work\n", "")
+    expect report_of("{hands} --first-letters --width 7 --hints 0", without_work)[1..4]
       == ["Not in the word list: WORK", "First letters: 5.", "Hints: 0 of 0."]
   })
 }
@@ -670,8 +654,7 @@ test "widths are compared without the first letters" with scenarios {
 
 test "first letters give away no word, even if none can then go in" with scenarios {
   with_tool(() => {
-    stitch = "'A stitch in time saves nine.' --first-letters"
-    expect report_of(stitch, "a\nstitch\nin\ntime\nsaves\nnine\n") == [
+    expect report_of("{stitch} --first-letters", stitch_words) == [
       "Width 8, 4 rows. Competing readings: 0. Starter letters: 0.",
       "First letters: 5.",
       "Filled in: _ S_____ I_ T___ S____ N___",
