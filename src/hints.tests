@@ -26,6 +26,18 @@ fn given_away(puzzle: Puzzle, words: [Word]) -> List<Word> {
   words.filter(word => giveaways.is_given_away(puzzle, word))
 }
 
+fn expect_nothing_new_given_away(hinted: Puzzle, unhinted: Puzzle, words: [Word]) {
+  before = given_away(unhinted, words)
+  expect given_away(hinted, words).all(word => before.has(word))
+}
+
+fn expect_grid_and_letters_kept(after: Puzzle, before: Puzzle) {
+  expect after.width == before.width
+  for at, square in before.squares {
+    if square is not :blank(_) { expect after.squares[at] == square }
+  }
+}
+
 test "hints go to the emptiest word, then the longest, and then the earliest" {
   // In one column, no word can line up, and every square has a choice.
   expect hint_order("ab c'd efg", 1) == [7, 0, 3, 8]
@@ -48,7 +60,7 @@ test "a hint isn't placed if the pools would then spell a word" {
   expect not can_take_hint(puzzle_of("cat dog", 4), 2, hidden)
 }
 
-// A slow model, which follows the rules as the ticket words them.
+// A slow model, which follows the rules as NOTES.md words them.
 fn model(unhinted: Puzzle, words: [Word], request: Request) -> Hinted {
   before = given_away(unhinted, words)
   first = if request.first_letters { model_first_letters(unhinted, words) } else { [] }
@@ -96,15 +108,11 @@ test "hints match the model's, give nothing away, and build on each other" (
   request = Request { first_letters: each(false, true), more: wanted }
   made = add(unhinted, quote.words, request)
   expect made == model(unhinted, quote.words, request)
-
-  before = given_away(unhinted, quote.words)
-  expect given_away(made.puzzle, quote.words).all(word => before.has(word))
+  expect_nothing_new_given_away(made.puzzle, unhinted, quote.words)
+  expect_grid_and_letters_kept(made.puzzle, unhinted)
 
   more = add(unhinted, quote.words, Request { ..request, more: wanted + 1 }).puzzle
-  expect more.width == width
-  for at, square in made.puzzle.squares {
-    if square is not :blank(_) { expect more.squares[at] == square }
-  }
+  expect_grid_and_letters_kept(more, made.puzzle)
 }
 
 test "with shown words and hints, the saying is still the only solution" (
@@ -209,12 +217,6 @@ test "first letters match the model's, give nothing away, and keep what was fill
   request = Request { first_letters: true }
   made = add(unhinted, quote.words, request)
   expect made == model(unhinted, quote.words, request)
-
-  before = given_away(unhinted, quote.words)
-  expect given_away(made.puzzle, quote.words).all(word => before.has(word))
-
-  expect made.puzzle.width == width
-  for at, square in unhinted.squares {
-    if square is not :blank(_) { expect made.puzzle.squares[at] == square }
-  }
+  expect_nothing_new_given_away(made.puzzle, unhinted, quote.words)
+  expect_grid_and_letters_kept(made.puzzle, unhinted)
 }
