@@ -32,22 +32,7 @@ def is_inside(text, box):
     return is_over(text, box) and 0 < int(text.get("y")) - int(box.get("y")) < int(box.get("height"))
 
 
-# Made-up words from the commonest letters compete with a saying far more than real ones do.
-random.seed(1)
-with open("words", "w") as words:
-    for _ in range(300_000):
-        print("".join(random.choices("etaoinshrdlucmfwyp", k=random.randint(2, 9))), file=words)
-
-# The list is refused if it's given as the saying by mistake. Its last line break takes no square.
-with open("words") as words:
-    refused = subprocess.run(
-        [os.environ["PROGRAM"], "--words", "words"], stdin=words, capture_output=True
-    )
-assert (refused.returncode, refused.stdout) == (1, b""), refused.stderr
-assert f"it has {os.path.getsize('words') - 1} squares" in refused.stderr.decode()
-
-
-def words_in(grid):
+def word_matches(grid):
     return list(re.finditer(r"[^\W\d]+(?:'[^\W\d]+)*", re.sub("[’‘´`]", "'", grid)))
 
 
@@ -57,19 +42,19 @@ def given_away_by(grid, pools):
     answer, width = SAYING.upper(), len(pools)
     heights = {height for pool in pools for height in pool}
 
-    def is_in_a_line(places):
+    def lines_up(places):
         return len(places) >= 3 and any(
             all(pools[at % width].get(height) == answer[at] for at in places) for height in heights
         )
 
     found = []
-    for word in words_in(answer):
-        letters = [at for at in range(*word.span()) if answer[at].isalpha()]
+    for match in word_matches(answer):
+        letters = [at for at in range(*match.span()) if answer[at].isalpha()]
         empty = [at for at in letters if grid[at] == "_"]
-        has_no_choice = all(set(pools[at % width].values()) == {answer[at]} for at in empty)
+        is_all_free = all(set(pools[at % width].values()) == {answer[at]} for at in empty)
         is_in_one_row = letters[0] // width == letters[-1] // width
-        if has_no_choice or (is_in_one_row and (is_in_a_line(letters) or is_in_a_line(empty))):
-            found.append(word[0])
+        if is_all_free or (is_in_one_row and (lines_up(letters) or lines_up(empty))):
+            found.append(match[0])
 
     return found
 
@@ -119,36 +104,72 @@ def letter_count(text):
     return sum(character.isalpha() for character in text)
 
 
-grid, report = make("--words", "words")
-starters = letter_count(grid)
-assert starters > 0 and f"Starter letters: {starters}." in report
+# Made-up words from the commonest letters compete with a saying far more than real ones do.
+def write_word_list(path, count):
+    rng = random.Random(1)
+    with open(path, "w") as file:
+        for _ in range(count):
+            print("".join(rng.choices("etaoinshrdlucmfwyp", k=rng.randint(2, 9))), file=file)
 
-# A shorter list needs fewer starters, which leaves more room for hints. They go in until none can.
-with open("words") as words, open("fewer", "w") as fewer:
-    fewer.writelines(words.readlines()[:3000])
-grid, report = make(
-    "--words", "fewer", "--show", "zoë, don't", "--hints", "999", shown_words=["ZOË", "DON'T"]
-)
-words = [word[0] for word in words_in(grid)]
-assert report.endswith(f"Filled in: {' '.join(words)}\n")
-assert "ZOË" in words and "DON'T" in words
-starters = int(re.search(r"Starter letters: (\d+)", report)[1])
-hints = letter_count(grid) - letter_count("ZOË DON'T") - starters
-assert hints > 0 and f"Hints: {hints} of 999." in report
 
-# First letters only fill in empty first squares, and never the whole of a word such as A. A grid
-# of four rows is quick to search, and has short pools, where a letter easily gives a word away.
-plain, plain_report = make("--words", "fewer", "--width", "125")
-grid, report = make("--words", "fewer", "--width", "125", "--first-letters")
-words = words_in(grid)
-added = {at for at, square in enumerate(plain) if grid[at] != square}
-assert len(grid) == len(plain) and all(plain[at] == "_" for at in added)
-assert added and added <= {word.start() for word in words if len(word[0]) > 1}
+# The list might be given as the saying by mistake. Its last line break takes no square.
+def check_list_is_refused_as_saying(word_list):
+    with open(word_list) as file:
+        refused = subprocess.run(
+            [os.environ["PROGRAM"], "--words", word_list], stdin=file, capture_output=True
+        )
+    assert (refused.returncode, refused.stdout) == (1, b""), refused.stderr
+    assert f"it has {os.path.getsize(word_list) - 1} squares" in refused.stderr.decode()
 
-# They can break up a word that could be read across the pools, so fewer may be given away.
-plain_first, plain_given_away, unlisted = plain_report.splitlines()
-first, given_away, *rest = report.splitlines()
-assert first == plain_first and given_away.startswith("This puzzle gives away: ")
-assert Counter(given_away.split()) <= Counter(plain_given_away.split())
-filled_in = " ".join(word[0] for word in words)
-assert rest == [unlisted, f"First letters: {len(added)}.", f"Filled in: {filled_in}"]
+
+def check_starters(word_list):
+    grid, report = make("--words", word_list)
+    starters = letter_count(grid)
+    assert starters > 0 and f"Starter letters: {starters}." in report
+
+
+# The hints go in until none can.
+def check_shown_words_and_hints(word_list):
+    options = ["--words", word_list, "--show", "zoë, don't", "--hints", "999"]
+    grid, report = make(*options, shown_words=["ZOË", "DON'T"])
+    printed = [match[0] for match in word_matches(grid)]
+    assert report.endswith(f"Filled in: {' '.join(printed)}\n")
+    assert "ZOË" in printed and "DON'T" in printed
+    starters = int(re.search(r"Starter letters: (\d+)", report)[1])
+    hints = letter_count(grid) - letter_count("ZOË DON'T") - starters
+    assert hints > 0 and f"Hints: {hints} of 999." in report
+
+
+# A grid of four rows is quick to search, and has short pools, where a letter easily gives a word
+# away.
+def check_first_letters(word_list):
+    plain, plain_report = make("--words", word_list, "--width", "125")
+    grid, report = make("--words", word_list, "--width", "125", "--first-letters")
+
+    # First letters only fill in empty first squares, and never the whole of a word such as A.
+    matches = word_matches(grid)
+    added = {at for at, square in enumerate(plain) if grid[at] != square}
+    assert len(grid) == len(plain) and all(plain[at] == "_" for at in added)
+    assert added and added <= {match.start() for match in matches if len(match[0]) > 1}
+
+    # They can break up a word that lined up in the pools, so fewer may be given away.
+    plain_first, plain_given_away, unlisted = plain_report.splitlines()
+    first, given_away, *rest = report.splitlines()
+    assert first == plain_first and given_away.startswith("This puzzle gives away: ")
+    assert Counter(given_away.split()) <= Counter(plain_given_away.split())
+    filled_in = " ".join(match[0] for match in matches)
+    assert rest == [unlisted, f"First letters: {len(added)}.", f"Filled in: {filled_in}"]
+
+
+def main():
+    write_word_list("long_list", 300_000)
+    check_list_is_refused_as_saying("long_list")
+    check_starters("long_list")
+
+    # A shorter list needs fewer starters, which leaves more room for hints.
+    write_word_list("short_list", 3000)
+    check_shown_words_and_hints("short_list")
+    check_first_letters("short_list")
+
+
+main()
