@@ -133,7 +133,7 @@ fn allowed_widths(options: Options, quote: Saying) -> List<Width> {
     )
   }
 
-  proof if options.max_width is some(high) { widths.upper_bound_keeps_usual_widths(size, high) }
+  proof if options.max_width is some(high) { widths.upper_bound_keeps_default_widths(size, high) }
   allowed
 }
 
@@ -175,7 +175,7 @@ fn run(options: Options) {
     }
   }
 
-  // Nor does any usual width that a --max-width alone allows, so allowing more can't do harm.
+  // Nor does any default width that a --max-width alone allows, so allowing more can't do harm.
   claim before hints.add(unhinted, _, _) {
     if options.min_width is none and options.max_width is some(at_most) {
       any read_lexicon(said, _) returned known {

@@ -304,7 +304,7 @@ test "widths are compared, and the best is the one that's drawn" with scenarios 
   })
 }
 
-test "a --max-width above the usual widths still compares them" with scenarios {
+test "a --max-width above the default widths still compares them" with scenarios {
   typed = "Least said, soonest mended. A stitch in time saves nine. Waste not, want not. "
     + "A place for everything, and everything in its place. Never go to bed angry."
   with_tool(() => {
@@ -313,7 +313,7 @@ test "a --max-width above the usual widths still compares them" with scenarios {
   })
 }
 
-test "a --max-width below the usual widest starts lower, to compare six" with scenarios {
+test "a --max-width below the default widest starts lower, to compare six" with scenarios {
   with_tool(() => {
     expect report_of("{least} --max-width 8 --hints 0 --compare", least_words) == [
       "width  rows  competing  starters  free letters  words given away",
@@ -331,7 +331,7 @@ test "a --max-width below the usual widest starts lower, to compare six" with sc
   })
 }
 
-test "a --min-width at the widest of the usual widths compares six" with scenarios {
+test "a --min-width at the widest of the default widths compares six" with scenarios {
   with_tool(() => {
     expect report_of("{least} --min-width 14 --compare", least_words) == [
       "width  rows  competing  starters  free letters  words given away",

@@ -9,13 +9,16 @@ import ./starters
 
 // Fewer rows leave the reader little to choose from, and more make a slog.
 const ideal_rows = 4
-const min_usual_rows = 2
-const max_usual_rows = 6
+const min_default_rows = 2
+const max_default_rows = 6
+
+// One column would put all the letters in one pool.
+const min_default_width = 2
 
 // Any more columns than this are too small to write in on a printed page.
-const max_usual_width = 28
+const max_default_width = 28
 
-// There's still a choice of widths if a saying is too long for the usual rows, or a bound rules
+// There's still a choice of widths if a saying is too long for the default rows, or a bound rules
 // them out.
 const min_choices = 6
 
@@ -57,21 +60,29 @@ pub fn to_compare(square_count: Width, at_least: Width?, at_most: Width?) -> Lis
   widths
 }
 
+// This is README.md's table. `--width N` is the same as both bounds at N.
 fn narrowest_and_widest(square_count: Width, at_least: Width?, at_most: Width?) -> (Width, Width) {
-  usual_widest = min(square_count.ceil_div(min_usual_rows), max_usual_width)
-  widest = if at_most is some(high) {
-    min(high, square_count)
-  } else if at_least is some(low) and low >= usual_widest {
-    low + min(min_choices - 1, square_count - low)
-  } else {
-    usual_widest
+  default_widest = min(square_count.ceil_div(min_default_rows), max_default_width)
+  (narrowest, widest) = match (at_least, at_most) {
+    (none, none) => (narrowest_up_to(default_widest, square_count), default_widest)
+    (some(low), some(high)) => (low, high)
+    // An upper bound can lower the narrowest width, but never raises it.
+    (none, some(high)) => (narrowest_up_to(min(high, default_widest), square_count), high)
+    (some(low), none) if low < default_widest => (low, default_widest)
+    // The user's number may be the largest Int, so it's cut to the saying's length before the sum.
+    (some(low), none) => (low, min(low, square_count) + min_choices - 1)
   }
 
-  // An upper bound can lower the narrowest width, but never raises it.
-  top = min(widest, usual_widest)
-  usual_narrowest = min(square_count.ceil_div(max_usual_rows), top - min_choices + 1)
-  narrowest = at_least else min(max(usual_narrowest, 2), top)
-  (narrowest, widest)
+  (narrowest, min(widest, square_count))
+}
+
+// Returns where to start if there's no lower bound, for widths that run at least to `widest`.
+fn narrowest_up_to(widest: Width, square_count: Width) -> Width {
+  if widest < min_default_width { return widest }
+
+  first_to_fit = square_count.ceil_div(max_default_rows)
+  leaves_enough_choices = widest - min_choices + 1
+  max(min(first_to_fit, leaves_enough_choices), min_default_width)
 }
 
 pub fn try_width(quote: Saying, shown: [Word], lexicon: Lexicon, width: Width) -> Trial {
@@ -160,8 +171,8 @@ fn Trial.flaws(self) -> (Size, Size, (Bool, Size), Size) {
 
 // The rest is only for claims and proofs.
 
-// With just an upper bound, every usual width that it allows is still compared.
-pub proof fn upper_bound_keeps_usual_widths(square_count: Width, at_most: Width) {
+// With just an upper bound, every default width that it allows is still compared.
+pub proof fn upper_bound_keeps_default_widths(square_count: Width, at_most: Width) {
   claim every width in to_compare(square_count, none, none) {
     if width <= at_most { to_compare(square_count, none, at_most).has(width) }
   }

@@ -15,7 +15,7 @@ fn trial(words: Size, letters: Size, readings: Size, width: Width) -> Trial {
   }
 }
 
-test "the usual widths make two to six rows, and fit on a page" {
+test "the default widths make two to six rows, and fit on a page" {
   expect ends(to_compare(30, none, none)) == (5, 15)
   expect ends(to_compare(100, none, none)) == (17, 28)
   expect ends(to_compare(1000, none, none)) == (23, 28)
@@ -23,7 +23,7 @@ test "the usual widths make two to six rows, and fit on a page" {
   expect to_compare(each(1, 2), none, none) == [1]
 }
 
-test "the user's bounds replace the usual ones" {
+test "the user's bounds replace the default ones" {
   expect to_compare(100, 3, 5) == [3, 4, 5]
   expect ends(to_compare(100, 40, none)) == (40, 45)
   expect to_compare(100, Int.max_value(), none) == []
@@ -34,20 +34,20 @@ test "the user's bounds replace the usual ones" {
 
 test "an upper bound alone leaves no gaps, and never raises the narrowest width" {
   for count in 1..=saying.max_squares {
-    usual = to_compare(count, none, none)
+    defaults = to_compare(count, none, none)
     for high in 1..=count + 1 {
       widths = to_compare(count, none, high)
       expect widths.last() == min(high, count) and widths.size == min(high, count) - widths[0] + 1
-      expect if usual.any(width => width > high) {
-        widths[0] <= usual[0]
+      expect if defaults.any(width => width > high) {
+        widths[0] <= defaults[0]
       } else {
-        widths[0] == usual[0]
+        widths[0] == defaults[0]
       }
     }
   }
 }
 
-test "a lower bound alone runs to the widest usual width, or from there on has six widths" {
+test "a lower bound alone runs to the widest default width, or from there on has six widths" {
   for count in 1..=saying.max_squares {
     widest = to_compare(count, none, none).max() else panic("expected a width")
     for low in 1..=count + 1 {
