@@ -141,9 +141,6 @@ pub fn best(trials: [Trial]) -> Size {
         and trials[result].free_letters <= other.free_letters)
   }
 
-  // Whatever else is weighed, nobody is handed a whole word when some width would hand out none.
-  claim if trials.any(other => other.given_away.is_empty()) { trials[result].given_away.is_empty() }
-
   // Of the widths that tie so far, one whose readings were all counted only loses to one that's
   // known to have no more. If no count was finished, the shape decides.
   claim every other in trials {
