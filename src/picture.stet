@@ -1,20 +1,14 @@
 // Draws a puzzle as SVG: a heading, the pools, the grid, and the answer upside down.
 import markup
-import unicode
 import unicode/wrapping
 import ./puzzle { Puzzle }
+import ./text_width
 
 // Lengths are in pixels.
 const square_size = 40
 const pool_step = 30
 const margin = 32
 const min_content_width = 480
-
-// An emoji is allowed at least this percentage of the font's size.
-const min_emoji_percent = 130
-
-// The first and last code point of each range.
-const emoji_ranges: List<Int> = unicode.property_ranges("Emoji") else panic("Unicode lists emoji")
 
 // These are dark or pale enough to tell apart when a newsletter is printed in gray.
 const ink = "#24313f"
@@ -41,7 +35,7 @@ pub fn draw(puzzle: Puzzle, typed_title: Str, answer: Str) -> Text {
   title = typed_title.replace("\u{b}", " ").replace("\u{c}", " ")
   content_width = max(
     max(puzzle.width * square_size, min_content_width),
-    max(widest_word(title, :title), widest_word(answer, :answer)),
+    max(Role.title.widest_word(title), Role.answer.widest_word(answer)),
   )
   var page = Page { width: content_width + 2 * margin }
   page.add_paragraph(page.lines_of(title, :title), :title)
@@ -138,7 +132,15 @@ fn Page.add_answer(edit self, answer: Str) {
 fn Page.grid_left(self, puzzle: Puzzle) -> Int { (@width - puzzle.width * square_size) / 2 }
 
 fn Page.lines_of(self, text: Str, role: Role) -> List<Text> {
-  wrapping.at_spaces(text, F64(@width - 2 * margin), words => F64(text_width(words, role)))
+  wrapping.at_spaces(
+    text,
+    F64(@width - 2 * margin),
+    words => F64(text_width.of(words, role.font_size)),
+  )
+}
+
+fn Role.widest_word(self, text: Str) -> Int {
+  text.words().map(word => text_width.of(word, @font_size)).max() else 0
 }
 
 fn Role.line_height(self) -> Int { @font_size * 3 / 2 }
@@ -166,41 +168,4 @@ fn box(x: Int, y: Int, fill: Str) -> Html {
 
 fn label(x: Int, y: Int, text: Str, fill: Str) -> Html {
   "<text x=\"{x + square_size / 2}\" y=\"{y + 29}\" fill=\"{fill}\">{text}</text>\n"
-}
-
-fn widest_word(text: Str, role: Role) -> Int {
-  text.words().map(word => text_width(word, role)).max() else 0
-}
-
-// The viewer chooses the font, so this is an estimate, which errs on the wide side.
-fn text_width(text: Str, role: Role) -> Int {
-  var percent = 0
-
-  // A font draws joined emoji apart if it has no picture for them together.
-  for unjoined in text.split_text("\u{200d}") {
-    for piece in unicode.graphemes(unjoined) {
-      as_text = piece.char_list().sum(c => percent_of(c))
-      is_emoji = piece.chars.any(c => makes_emoji(c))
-      percent += if is_emoji { max(as_text, min_emoji_percent) } else { as_text }
-    }
-  }
-
-  (percent * role.font_size).ceil_div(100)
-}
-
-// Returns a character's width, as a percentage of the font's size.
-fn percent_of(c: Char) -> Int {
-  match c {
-    'M' | 'W' | 'm' | 'w' | '—' | '…' | '@' | '%' => 105
-    ' ' | 'i' | 'j' | 'l' | '.' | ',' | '\'' => 35
-    'a'..='z' => 58
-    else => 80 * unicode.char_width(c)
-  }
-}
-
-// Unicode lists the digits, # and * as emoji, but they need a selector or a keycap after them. Any
-// other may be drawn as a picture without one.
-fn makes_emoji(c: Char) -> Bool {
-  c is '\u{fe0f}' | '\u{20e3}'
-    or (Int(c) >= 128 and emoji_ranges.chunks(2).any(range => range[0] <= Int(c) <= range[1]))
 }

@@ -1,4 +1,5 @@
 // These tests read the SVG back by where things are drawn, as a reader would.
+import unicode
 import ./helpers {
   ManyPieces, PageWidth, alphabet, clues_from, plain_words, pools_from, puzzle_of, solved_from,
   typed_from, visible, with_clues, words_from,
@@ -185,9 +186,4 @@ test "every emoji has room in the title and the answer, on a wider page or on mo
     expect lines_with_room(svg, group, emoji).join(" ") == text
     if separator == " " { expect number(svg, "width") == 544 }
   }
-}
-
-test "digits and plain symbols aren't taken for emoji" {
-  plain = each("7", "#", "*", "→", "é").repeat(40)
-  expect text_width(plain, :title) == text_width("A".repeat(40), :title)
 }
