@@ -4,11 +4,25 @@ import unicode/wrapping
 import ./puzzle { Puzzle }
 import ./text_width
 
-// Lengths are in pixels.
-const square_size = 40
-const pool_step = 30
+// Lengths are in pixels. These are the page's.
 const margin = 32
 const min_content_width = 480
+const space_below_paragraph = 8
+const space_above_pools = 12
+const space_above_rule = 36
+const space_below_rule = 14
+
+// The grid's squares touch each other.
+const square_size = 40
+const grid_font_size = 24
+
+// A pool is a box with a line for each letter, and padding above and below those. It leaves a gap
+// between itself and the next pool, and the same gap above the grid.
+const pool_line_height = 30
+const pool_padding = 5
+const pool_gap = 4
+const pool_corner_radius = 6
+const pool_font_size = 21
 
 // These are dark or pale enough to tell apart when a newsletter is printed in gray.
 const ink = "#24313f"
@@ -31,8 +45,7 @@ table Role     | font_size: Int | weight: Str | slant: Str {
 type Page { width: Int, bottom: Int = margin, parts: List<Html> = [] }
 
 pub fn draw(puzzle: Puzzle, typed_title: Str, answer: Str) -> Text {
-  // SVG can't hold a vertical tab or a form feed.
-  title = typed_title.replace("\u{b}", " ").replace("\u{c}", " ")
+  title = drawable_title(typed_title)
   content_width = max(
     max(puzzle.width * square_size, min_content_width),
     max(Role.title.widest_word(title), Role.answer.widest_word(answer)),
@@ -56,34 +69,39 @@ pub fn draw(puzzle: Puzzle, typed_title: Str, answer: Str) -> Text {
   svg.xml()
 }
 
+// SVG can't hold a vertical tab or a form feed, so each becomes a space. That has to happen before
+// the title is measured as well as drawn, so that it separates words and a line can wrap there.
+fn drawable_title(typed: Str) -> Text { typed.replace("\u{b}", " ").replace("\u{c}", " ") }
+
 fn Page.add_paragraph(edit self, lines: [Text], role: Role) {
   @parts.push(paragraph(lines, role, @width / 2, @bottom))
-  @bottom += lines.size * role.line_height() + 8
+  @bottom += lines.size * role.line_height() + space_below_paragraph
 }
 
 fn Page.add_pools(edit self, puzzle: Puzzle) {
-  top = @bottom + 12
-  height = puzzle.pool_height() * pool_step + 14
+  top = @bottom + space_above_pools
+  height = puzzle.pool_height() * pool_line_height + 2 * pool_padding
+  lowest_line = top + height - pool_padding - pool_line_height
   var parts = List<Html>()
   for column in 0..puzzle.width {
     x = @grid_left(puzzle) + column * square_size
     parts.push("""
-      <rect x="{x + 2}" y="{top}" width="{square_size - 4}" height="{height - 4}" rx="6" fill="{pool_tint}"/>
+      <rect x="{x + pool_gap / 2}" y="{top}" width="{square_size - pool_gap}" height="{height}" rx="{pool_corner_radius}" fill="{pool_tint}"/>
 
       """)
     for level in reverse 0..puzzle.pool_height() {
       letter = puzzle.pooled_at(column, level) else continue
-      y = top + height - 16 - level * pool_step
+      y = lowest_line - level * pool_line_height + baseline_in(pool_line_height, pool_font_size)
       parts.push("<text x=\"{x + square_size / 2}\" y=\"{y}\">{letter}</text>\n")
     }
   }
 
   @parts.push("""
-    <g id="pools" font-family="Helvetica, Arial, sans-serif" font-size="21">
+    <g id="pools" font-family="Helvetica, Arial, sans-serif" font-size="{pool_font_size}">
     {parts}</g>
 
     """)
-  @bottom = top + height
+  @bottom = top + height + pool_gap
 }
 
 fn Page.add_grid(edit self, puzzle: Puzzle) {
@@ -106,7 +124,7 @@ fn Page.add_grid(edit self, puzzle: Puzzle) {
   }
 
   @parts.push("""
-    <g id="grid" font-family="Helvetica, Arial, sans-serif" font-size="24" font-weight="bold">
+    <g id="grid" font-family="Helvetica, Arial, sans-serif" font-size="{grid_font_size}" font-weight="bold">
     {parts}</g>
     <rect x="{left}" y="{@bottom}" width="{puzzle.width * square_size}" height="{height}" fill="none" stroke="{ink}" stroke-width="3"/>
 
@@ -116,8 +134,8 @@ fn Page.add_grid(edit self, puzzle: Puzzle) {
 
 // The answer is turned about its own center, so it stays where it was laid out.
 fn Page.add_answer(edit self, answer: Str) {
-  rule = @bottom + 36
-  top = rule + 14
+  rule = @bottom + space_above_rule
+  top = rule + space_below_rule
   lines = @lines_of(answer, :answer)
   height = lines.size * Role.answer.line_height()
   @parts.push("""
@@ -167,5 +185,13 @@ fn box(x: Int, y: Int, fill: Str) -> Html {
 }
 
 fn label(x: Int, y: Int, text: Str, fill: Str) -> Html {
-  "<text x=\"{x + square_size / 2}\" y=\"{y + 29}\" fill=\"{fill}\">{text}</text>\n"
+  baseline = y + baseline_in(square_size, grid_font_size)
+  "<text x=\"{x + square_size / 2}\" y=\"{baseline}\" fill=\"{fill}\">{text}</text>\n"
+}
+
+// Returns how far down a box of this height a capital has to stand, to be in the middle of it. A
+// capital's height is about three quarters of the font's size.
+fn baseline_in(height: Int, font_size: Int) -> Int {
+  capital_height = (font_size * 3).ceil_div(4)
+  (height + capital_height) / 2
 }
