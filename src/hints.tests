@@ -60,7 +60,7 @@ test "a hint isn't placed if the pools would then spell a word" {
   expect not can_take_hint(puzzle_of("cat dog", 4), 2, hidden)
 }
 
-// A slow model, which follows the rules as NOTES.md words them.
+// A slow model, which follows the rules as README.md and NOTES.md word them.
 fn model(unhinted: Puzzle, words: [Word], request: Request) -> Hinted {
   before = given_away(unhinted, words)
   first = if request.first_letters { model_first_letters(unhinted, words) } else { [] }
