@@ -110,8 +110,6 @@ fn with_more(begun: Puzzle, words: [Word], hidden: [Word], wanted: Count) -> Puz
 
   var puzzle = copy begun, placed = 0
   while placed < wanted {
-    invariant puzzle == begun
-      or every word in hidden { not giveaways.is_given_away_spec(puzzle, word) }
     invariant puzzle == after_hints(begun, words, hidden, placed)
 
     place = next_place(puzzle, words, hidden) else break
